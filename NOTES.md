@@ -1,0 +1,20 @@
+# Notes
+
+## Open questions about the spec
+- **Is an unfinished sorting "rejected"?** Every rejection has to show two products, but a sorting
+  with an empty lane may have none to show, as when everything is in one lane. So a sorting is
+  rejected only when two such products exist, even if some elements are still unsorted. Otherwise,
+  the game says that it isn't finished, and what's missing.
+- **What if an instructor asks for a number of lanes that can't be won?** The file is refused, with
+  the numbers that can be.
+
+## Rules that must always hold
+1. **A right answer always wins.** If I've sorted every element, no lane is empty, and any two lanes
+   multiply into a single lane, I win, whichever answer I found and however I numbered the lanes.
+2. **Nothing else wins.**
+3. **A rejection shows me why.** I see two true products that start from the same pair of lanes and
+   land in different ones, in the sorting that I have now.
+4. **The small table tells the truth.** It agrees with every product in the large one.
+5. **I only ever play on a group.** An instructor's table that isn't a group is refused with a true
+   reason, and no group is said not to be one.
+6. **Every puzzle that I'm given can be won.**
