@@ -124,3 +124,28 @@ pub fn Group.times(self, a: Size, b: Size) -> Size { @table.times(a, b) }
 pub fn Group.inverse(self, a: Size) -> Size {
   @table.find_inverse(a, @identity) else panic("every element of a group has an inverse")
 }
+
+// A table that a group maps onto, product for product, is a group too.
+pub proof fn Group.image_is_group(self, image: [Size], other: Table) {
+  require image.size == @size() and every a in 0..@size() { image[a] < other.size() }
+  require every x in 0..other.size() { image.has(x) }
+  require every a in 0..@size(), b in 0..@size() {
+    image[@table.rows[a][b]] == other.rows[image[a]][image[b]]
+  }
+
+  claim other.is_group()
+
+  prove every x in 0..other.size(), y in 0..other.size(), z in 0..other.size() {
+    other.rows[other.rows[x][y]][z] == other.rows[x][other.rows[y][z]]
+  } by {
+    (a, b, c) = (image.find(x) else 0, image.find(y) else 0, image.find(z) else 0)
+    rows = @table.rows
+    prove other.rows[other.rows[x][y]][z] == image[rows[rows[a][b]][c]]
+    prove other.rows[x][other.rows[y][z]] == image[rows[a][rows[b][c]]]
+  }
+
+  prove other.is_identity(image[@identity])
+  prove every a in 0..@size() { @table.has_inverse(a, @identity) }
+  prove every a in 0..@size() { other.has_inverse(image[a], image[@identity]) }
+  prove every x in 0..other.size() { other.has_inverse(x, image[@identity]) }
+}

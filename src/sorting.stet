@@ -35,7 +35,7 @@ pub data Product { left: Size, right: Size, answer: Size }
 pub data Clash { first: Product, second: Product }
 
 pub type Verdict =
-  | won(quotient: Table)  // how the lanes multiply
+  | won(quotient: Group)  // how the lanes multiply
   | rejected(Clash)
   | unsorted(element: Size)
   | empty_lane(Size)
@@ -96,7 +96,7 @@ spec fn Sorting.collapses_to(self, group: Group, quotient: Table) -> Bool {
 
 pub spec fn Sorting.deserves(self, group: Group, verdict: Verdict) -> Bool {
   (verdict is :won(_)) == @is_winning(group) and match verdict {
-    :won(quotient) => @collapses_to(group, quotient)
+    :won(quotient) => @collapses_to(group, quotient.table)
     :rejected(clash) => @has_clash(group, clash)
     :unsorted(element) =>
       @is_consistent(group) and element < @lanes.size and @lanes[element] is none
@@ -116,7 +116,16 @@ pub fn Sorting.judge(self, group: Group) -> Verdict {
     if not @lanes.has(some(lane)) { return :empty_lane(lane) }
   }
 
-  :won(@collapse(group))
+  quotient = @collapse(group)
+  proof quotient_is_group(self, group, quotient)
+  :won(Group.check(quotient) catch _ { panic("a group's quotient is a group") })
+}
+
+// Nobody is turned away from a good start: no way of sorting the rest gets past a clash.
+pub proof fn clash_is_final(start: Sorting, finished: Sorting, group: Group, clash: Clash) {
+  require start.deserves(group, :rejected(clash)) and finished.lanes.size == start.lanes.size
+  require every element, place in start.lanes { place is none or finished.lanes[element] == place }
+  claim not finished.is_winning(group)
 }
 
 // The first product that was seen for each pair of lanes.
@@ -207,4 +216,12 @@ fn Sorting.multiply_lanes(self, group: Group, left: Size, right: Size) -> Size {
   prove every element in 0..@lanes.size { @is_in_lane(element) }
   prove @has_sorted(a, b, group.table.rows[a][b])
   @lanes[group.times(a, b)] else panic("every element is sorted")
+}
+
+proof fn quotient_is_group(sorting: Sorting, group: Group, quotient: Table) {
+  require sorting.is_winning(group) and sorting.collapses_to(group, quotient)
+  claim quotient.is_group()
+
+  image = sorting.lanes.map(place => place else 0)
+  group.image_is_group(image, quotient)
 }

@@ -13,13 +13,13 @@ fn verdict_on(places: Str, lane_count: Size) -> Verdict {
 }
 
 test "evens and odds win, whichever lane each is in" {
-  expect verdict_on("0101", 2) == :won(Table.new([[0, 1], [1, 0]]))
-  expect verdict_on("1010", 2) == :won(Table.new([[1, 0], [0, 1]]))
+  expect verdict_on("0101", 2) == :won(clock(2))
+  expect verdict_on("1010", 2) == :won(Group.check(Table.new([[1, 0], [0, 1]])))
 }
 
 test "one lane for everything wins, and so does a lane for each element" {
-  expect verdict_on("000", 1) == :won(Table.new([[0]]))
-  expect verdict_on("012", 3) == :won(clock(3).table)
+  expect verdict_on("000", 1) == :won(clock(1))
+  expect verdict_on("012", 3) == :won(clock(3))
 }
 
 test "low and high hours are rejected, since 0 + 0 is low and 1 + 1 is high" {
