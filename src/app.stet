@@ -1,9 +1,14 @@
 // All the games, and which one is open.
 import ./game { Game }
+import ./grid { Corner }
 import ./puzzle { Puzzle }
 
 // How the open game is shown. None of this affects who wins.
-pub data Display { shows_hint: Bool = false }
+pub data Display {
+  shows_hint: Bool = false,
+  shows_lane_numbers: Bool = false,  // in place of names, for those who can't go by color
+  corner: Corner = Corner {},
+}
 
 // Each game keeps its sorting while the player is elsewhere.
 pub data App {
@@ -21,5 +26,5 @@ pub fn App.new(puzzles: [Puzzle]) -> App {
 
 pub fn App.open(edit self) {
   @is_playing = true
-  @display = Display {}
+  @display = Display { shows_lane_numbers: @display.shows_lane_numbers }
 }

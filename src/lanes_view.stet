@@ -40,17 +40,17 @@ pub fn draw(edit frame: Frame, game: Game) {
   )
 
   frame.put(pointer_width, 0, "Lanes", Style { dim: true })
-  frame.put(0, heading_rows + game.selected - first_element, ">", Style { bold: true })
+  selected_row = heading_rows + game.selected - first_element
+  frame.put(0, selected_row, "> {"─".repeat(frame.columns)}", Style { bold: true })
   for column in first_column..min(column_count(game), first_column + frame.columns) {
     place = Size.of(column - 1)
     left = pointer_width + (column - first_column) * lane_width
-    Tile.of_lane(place).draw(edit frame, Area { left, top: 1, width: lane_width })
+    Tile.of_lane(place).as_heading().draw(edit frame, Area { left, top: 1, width: lane_width })
 
     for element in first_element..min(element_count, first_element + frame.rows) {
       top = heading_rows + element - first_element
       if column_of(game, element) == column {
-        text = game.puzzle.topic.name(element)
-        token = Tile { text, lane: place, is_marked: element == game.selected }
+        token = Tile { text: game.puzzle.topic.name(element), lane: place }
         token.draw(edit frame, Area { left, top, width: lane_width })
       } else if place is some(lane) {
         frame.put(left + (lane_width - 1) / 2, top, "┊", Style { color: tile.lane_color(lane) })

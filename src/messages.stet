@@ -2,15 +2,72 @@
 import extra/term_ui as ui
 import extra/tui { Run, Style }
 import ./game { Game }
-import ./tile
+import ./group { Group }
+import ./sorting { Clash }
+import ./tile { Tile }
 
 const muted = Style { dim: true }
 
 pub fn show(game: Game, shows_hint: Bool) {
-  selected_element(game)
+  match game.verdict {
+    none => selected_element(game)
+    some(:won(quotient)) => win(game, quotient)
+    some(:rejected(clash)) => rejection(game, clash)
+    some(:unsorted(element)) =>
+      unfinished(game, "{game.puzzle.topic.name(element)} isn't in a lane")
+    some(:empty_lane(lane)) => unfinished(game, "lane {lane + 1} is empty")
+  }
+
   if shows_hint {
     ui.text("Hint: {game.puzzle.hint}", style: Style { color: :cyan })
   }
+}
+
+fn win(game: Game, quotient: Group) {
+  size = quotient.size().with_noun("element", "elements")
+  ui.styled_text([
+    headline("Solved!", :green),
+    Run { text: "The lanes form a group of {size}, called a quotient group." },
+  ])
+  ui.styled_text([
+    Run { text: "Its identity is " },
+    lane_tag(game, game.puzzle.topic.group.identity),
+    Run { text: ", a normal subgroup. The lanes are its cosets." },
+  ])
+}
+
+fn rejection(game: Game, clash: Clash) {
+  ui.styled_text([
+    headline("No:", :red),
+    lane_tag(game, clash.first.left),
+    Run { text: " times " },
+    lane_tag(game, clash.first.right),
+    Run { text: " lands in two different lanes." },
+  ])
+  for product in [clash.first, clash.second] {
+    ui.styled_text([
+      Run { text: "    " },
+      name_tag(game, product.left),
+      Run { text: " · " },
+      name_tag(game, product.right),
+      Run { text: " = " },
+      name_tag(game, product.answer),
+      Run { text: " in " },
+      lane_tag(game, product.answer),
+    ])
+  }
+}
+
+fn unfinished(game: Game, reason: Str) {
+  selected_element(game)
+  ui.styled_text([
+    headline("Not finished:", :yellow),
+    Run { text: "nothing clashes so far, but {reason}." },
+  ])
+}
+
+fn headline(text: Str, color: tui.Color) -> Run {
+  Run { text: "{text} ", style: Style { color, bold: true } }
 }
 
 fn selected_element(game: Game) {
@@ -25,7 +82,10 @@ fn selected_element(game: Game) {
 
     ui.column(width: :fill, () => {
       ui.styled_text([name_tag(game, game.selected), Run { text: " {element.meaning}" }])
-      ui.text("Fill every lane, so that any two lanes multiply into just one.", style: muted)
+      ui.text(
+        "Any two lanes must multiply into a single lane: use every lane, and make each block of the table one color.",
+        style: muted,
+      )
     })
   })
 }
@@ -39,4 +99,10 @@ fn name_tag(game: Game, element: Size) -> Run {
     text: " {game.puzzle.topic.name(element)} ",
     style: tile.lane_style(game.sorting.lanes[element]),
   }
+}
+
+// Names the lane that this element is in.
+fn lane_tag(game: Game, element: Size) -> Run {
+  place = game.sorting.lanes[element]
+  Run { text: " lane {Tile.of_lane(place).text} ", style: tile.lane_style(place) }
 }

@@ -29,6 +29,12 @@ pub fn Sorting.members(self, place: Size?) -> List<Size> {
   members
 }
 
+// Lists every element, a lane at a time, with the unsorted ones last.
+pub fn Sorting.in_lane_order(self) -> List<Size> {
+  elements = List.filled_by(@lanes.size, element => Size(element))
+  elements.sorted_by(element => @lanes[element] else @lane_count)
+}
+
 pub data Product { left: Size, right: Size, answer: Size }
 
 // Two products that start from the same pair of lanes and land in different ones.

@@ -9,9 +9,11 @@ const black = 16
 // A longer name is cut short on a tile, and shown whole in messages.
 const max_name_width = 14
 
-pub data Tile { text: Text, lane: Size?, is_marked: Bool = false }
+// A heading has colored text on black, so that it isn't taken for one of the cells beside it.
+pub data Tile { text: Text, lane: Size?, is_heading: Bool = false, is_marked: Bool = false }
 
-pub data Area { left: Int, top: Int, width: Size, height: Size = 1 }
+// A ruled area has a line along its bottom.
+pub data Area { left: Int, top: Int, width: Size, height: Size = 1, is_ruled: Bool = false }
 
 pub fn lane_color(lane: Size) -> tui.Color { :numbered(lane_colors[lane % lane_colors.size]) }
 
@@ -24,6 +26,8 @@ pub fn Tile.of_lane(place: Size?) -> Tile {
   Tile { text: if place is some(lane) { "{lane + 1}" } else { "?" }, lane: place }
 }
 
+pub fn Tile.as_heading(self) -> Tile { Tile { ..self, is_heading: true } }
+
 // How wide a tile has to be for any of this group's names.
 pub fn name_width(topic: Topic) -> Size {
   var width: Size = 1
@@ -32,13 +36,19 @@ pub fn name_width(topic: Topic) -> Size {
 }
 
 pub fn Tile.draw(self, edit frame: Frame, area: Area) {
-  // A mark is in reverse video, so that it shows on a terminal with no colors too.
-  style = Style { ..lane_style(@lane), reverse: @is_marked, bold: @is_marked }
-  for row in 0..area.height {
-    frame.put(area.left, area.top + row, " ".repeat(area.width), style)
+  var colors = lane_style(@lane)
+  if @is_heading {
+    if @lane is some(lane) { colors.color = lane_color(lane) }
+    colors.background = :numbered(black)
   }
 
   label = tui.truncate(@text, area.width)
   indent = (area.width - tui.display_width(label)) / 2
-  frame.put(area.left + indent, area.top + (area.height - 1) / 2, label, style)
+  for row in 0..area.height {
+    // A mark is in reverse video, so that it shows on a terminal with no colors too.
+    underline = area.is_ruled and row == area.height - 1
+    style = Style { ..colors, reverse: @is_marked, bold: @is_marked or @is_heading, underline }
+    frame.put(area.left, area.top + row, " ".repeat(area.width), style)
+    if row == (area.height - 1) / 2 { frame.put(area.left + indent, area.top + row, label, style) }
+  }
 }

@@ -5,12 +5,22 @@ import ./app { App, Display }
 import ./game { Game }
 import ./lanes_view
 import ./messages
+import ./table_view
 
 const bold = Style { bold: true }
 const muted = Style { dim: true }
 
 // Messages get at least this many rows, so that the table doesn't jump when they change.
 const message_rows = 4
+
+const board_gap = 2
+
+const scroll_keys: [(Char, (Int, Int)); 4] = [
+  ('w', (-1, 0)),
+  ('a', (0, -1)),
+  ('s', (1, 0)),
+  ('d', (0, 1)),
+]
 
 const menu_columns = [
   ui.TableColumn { title: "Group", width: :fill },
@@ -23,7 +33,7 @@ const menu_columns = [
 pub fn show(edit app: App) {
   ui.column(height: :fill, padding: (1, 0), () => {
     if app.is_playing {
-      game_screen(app.games[app.current], app.display)
+      game_screen(app.games[app.current], edit app.display)
       game_keys(edit app)
     } else {
       menu(edit app)
@@ -62,13 +72,9 @@ fn menu_cell(game: Game, column: Size) {
   }
 }
 
-fn game_screen(game: Game, display: Display) {
+fn game_screen(game: Game, edit display: Display) {
   title_bar(game)
-  ui.with_size((columns, _) => {
-    ui.canvas(width: :fixed(lanes_view.width(game, columns)), (edit frame) => {
-      lanes_view.draw(edit frame, game)
-    })
-  })
+  ui.with_size((columns, rows) => board(game, edit display, columns, rows))
 
   ui.row(() => {
     ui.column(width: :fill, () => messages.show(game, display.shows_hint))
@@ -76,6 +82,21 @@ fn game_screen(game: Game, display: Display) {
   })
 
   game_key_list(game)
+}
+
+// The lanes get what the table can spare, and at least a third of the width.
+fn board(game: Game, edit display: Display, columns: Size, rows: Size) {
+  spare = max(columns - board_gap - table_view.least_width(game, display), columns / 3)
+  lanes_width = lanes_view.width(game, spare)
+  ui.row(gap: board_gap, () => {
+    ui.canvas(width: :fixed(lanes_width), (edit frame) => lanes_view.draw(edit frame, game))
+    ui.canvas((edit frame) => table_view.draw(edit frame, game, display))
+  })
+
+  table_size = (Size(max(columns - board_gap - lanes_width, 0)), rows)
+  for (key, by) in scroll_keys {
+    if ui.is_pressed(:char(key)) { table_view.scroll(game, edit display, table_size, by) }
+  }
 }
 
 fn title_bar(game: Game) {
@@ -95,6 +116,10 @@ fn game_keys(edit app: App) {
   sorting_keys(edit app.games[app.current])
   if ui.is_pressed(:enter) { app.games[app.current].check() }
   if ui.is_pressed(:char('h')) { app.display.shows_hint = not app.display.shows_hint }
+  if ui.is_pressed(:char('n')) {
+    app.display.shows_lane_numbers = not app.display.shows_lane_numbers
+  }
+
   if ui.is_pressed(:escape) { app.is_playing = false }
 }
 

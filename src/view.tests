@@ -1,5 +1,7 @@
 // A Session runs the view with no terminal.
 import ./catalog
+import ./helpers { element_named, product_of }
+import ./tile
 
 const up = "\x1b[A"
 const down = "\x1b[B"
@@ -59,6 +61,105 @@ test "the hint only shows when it's asked for" {
   expect screen_after("\rh").contains("Hint: Count the quarter turns.")
   expect not screen_after("\rhh").contains("Hint")
   expect not screen_after("\rh{escape}{down}\r").contains("Hint")
+}
+
+test "the table regroups as elements are sorted, with the unsorted ones last" {
+  expect screen_after("\r").contains("? 1 2 e r r² r³\n")
+  expect screen_after("\r{down}21").contains("? 1 2 r² r e r³\n")
+  expect screen_after("\r1212").contains("r³ r³ r e r²\n")
+}
+
+test "a cell is its row times its column, and not the other way around" {
+  // In a triangle, f·r is r²f.
+  expect screen_after("{down.repeat(3)}\r").contains("f f r²f rf e r² r\n")
+}
+
+test "a name has its lane's color, wherever it is" {
+  var player = Player.new(), seen = 0
+  for row in player.press("\r112").runs() {
+    for run in row {
+      for (name, lane) in [("r", some(Size(0))), ("r²", some(Size(1))), ("r³", none)] {
+        if not run.text.words().has(name) { continue }
+
+        // Headings are bold, and have the color in their text.
+        if run.style.bold {
+          expect run.style.color
+            == (lane.map(n => tile.lane_color(n)) else tile.lane_style(none).color)
+        } else {
+          expect run.style.background == tile.lane_style(lane).background
+        }
+
+        seen += 1
+      }
+    }
+  }
+
+  // Each is in the lanes, two headings and four cells, and the selected one is also described.
+  expect seen == 3 * 7 + 1
+}
+
+test "n shows lane numbers in place of names" {
+  expect screen_after("\r112n").contains("? ? 1 1 2\n")
+}
+
+test "every built-in table fits on 80 by 24" {
+  expect not screen_after("{down.repeat(each(0..11))}\r").contains("scroll")
+}
+
+test "a table that doesn't fit scrolls to its far corner, and straight back" {
+  var player = Player.new((50, 16))
+  expect player.read_after("{down.repeat(5)}\r").contains("w a s d scroll")
+  expect player.read_after("sd".repeat(20)).contains("11h 5h 6h 7h 8h 9h 10h\n")
+  expect player.read_after("a").contains("11h 4h 5h 6h 7h 8h 9h\n")
+}
+
+test "a rejection shows two products, and marks them in the table" {
+  var player = Player.new()
+  expect player.read_after("\r1122\r").contains("""
+    No: lane 1 times lane 1 lands in two different lanes.
+    e · e = e in lane 1
+    r · r = r² in lane 2
+    """)
+
+  // The first two are the selected element's headings.
+  expect ui.highlighted_text(player.press("")).words().list().join(" ") == "e e e r²"
+  expect not player.read_after(right).contains("No:")
+}
+
+test "an unfinished sorting says what's missing" {
+  expect screen_after("\r121\r").contains("nothing clashes so far, but r³ isn't in a lane.")
+  expect screen_after("\r1111\r").contains("nothing clashes so far, but lane 2 is empty.")
+}
+
+test "each of a square's three answers wins, with its lanes either way around" {
+  answer = each("11112222", "22221111", "12121212", "21212121", "12122121", "21211212")
+  expect screen_after("{down.repeat(4)}\r{answer}\r").contains("Solved!")
+  expect screen_after("{down.repeat(4)}\r{answer}\r{escape}").contains("square 8 2 ✓ solved")
+}
+
+test "the products on the screen are true, and do clash" (puzzle: u8, places: [u8; 12]) {
+  var player = Player.new(), keys = ""
+  _ = player.press("{down.repeat(puzzle % 11)}\r")
+  topic = player.game().puzzle.topic.value
+  for place in places[..topic.group.size()] {
+    keys.add("{place % (player.game().puzzle.lane_count + 1)}")
+  }
+
+  var lanes = List<List<Size?>>()
+  screen = player.read_after("{keys}\r")
+  for line in screen.lines() {
+    [a, "·", b, "=", answer, "in", "lane", number] = line.words().list() else continue
+    shown = [a, b, answer].map(name => player.game().sorting.lanes[element_named(topic, name)])
+    expect product_of(topic, a, b) == answer and not shown.has(none)
+    expect shown[2] is some(lane) and number == "{lane + 1}"
+    lanes.push(shown)
+  }
+
+  if player.game().verdict is some(:rejected(_)) {
+    expect lanes is [first, second] and first[..2] == second[..2] and first[2] != second[2]
+  } else {
+    expect lanes.is_empty()
+  }
 }
 
 test "any keys can be pressed on a screen of any size" (columns: u8, rows: u8, choices: List<u8>) {

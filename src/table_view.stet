@@ -1,0 +1,68 @@
+// Draws the multiplication table in the order of the lanes, with each product in its lane's color.
+import extra/tui { Frame, Style }
+import ./app { Display }
+import ./game { Game }
+import ./grid { Corner, Scale }
+import ./sorting { Product }
+import ./tile { Tile }
+
+const caption_rows = 1
+
+pub fn least_width(game: Game, display: Display) -> Size {
+  grid.least_width(game.sorting.lanes.size, label_width(game, display))
+}
+
+fn label_width(game: Game, display: Display) -> Size {
+  if display.shows_lane_numbers { return "{game.puzzle.lane_count}".size }
+  tile.name_width(game.puzzle.topic.value)
+}
+
+data Layout { room: (Size, Size), scale: Scale, last_corner: Corner }
+
+fn Layout.new(game: Game, display: Display, size: (Size, Size)) -> Layout {
+  room = (size.0, Size(max(size.1 - caption_rows, 0)))
+  count = game.sorting.lanes.size
+  scale = Scale.fit(room, count, game.puzzle.lane_count, label_width(game, display))
+  Layout { room, scale, last_corner: scale.last_corner(room, count) }
+}
+
+// Scrolls a table that's drawn at this size, by some rows and columns.
+pub fn scroll(game: Game, edit display: Display, size: (Size, Size), by: (Int, Int)) {
+  display.corner = display.corner.moved(by, Layout.new(game, display, size).last_corner)
+}
+
+pub fn draw(edit frame: Frame, game: Game, display: Display) {
+  layout = Layout.new(game, display, (frame.columns, frame.rows))
+  corner = display.corner.moved((0, 0), layout.last_corner)
+  var inner = Frame.new(layout.room)
+  draw_elements(edit inner, game, display, layout.scale, corner)
+
+  scrolling = if layout.last_corner == Corner {} { "" } else { "w a s d scroll, " }
+  labels = if display.shows_lane_numbers { "names" } else { "lane numbers" }
+  frame.put(0, 0, "Row · column ({scrolling}n for {labels})", Style { dim: true })
+  frame.put_frame(0, caption_rows, inner)
+}
+
+fn draw_elements(edit frame: Frame, game: Game, display: Display, scale: Scale, corner: Corner) {
+  order = game.sorting.in_lane_order()
+  headings = order.map(element => {
+    Tile { ..element_tile(game, display, element), is_marked: element == game.selected }
+  })
+
+  grid.draw(edit frame, headings, scale, corner, (row, column) => {
+    (left, right) = (order[row], order[column])
+    answer = game.puzzle.topic.group.times(left, right)
+    is_marked = is_in_clash(game, Product { left, right, answer })
+    Tile { ..element_tile(game, display, answer), is_marked }
+  })
+}
+
+fn is_in_clash(game: Game, product: Product) -> Bool {
+  game.verdict is some(:rejected(clash)) and (product == clash.first or product == clash.second)
+}
+
+fn element_tile(game: Game, display: Display, element: Size) -> Tile {
+  lane = game.sorting.lanes[element]
+  if display.shows_lane_numbers { return Tile.of_lane(lane) }
+  Tile { text: game.puzzle.topic.name(element), lane }
+}
