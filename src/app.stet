@@ -3,12 +3,25 @@ import ./game { Game }
 import ./grid { Corner }
 import ./puzzle { Puzzle }
 
+pub const collapse_steps = 12
+
+// How far the table has collapsed since a win. At 0, it still shows every element.
+pub type Collapse = Int where 0 <= it <= collapse_steps
+
 // How the open game is shown. None of this affects who wins.
 pub data Display {
   shows_hint: Bool = false,
   shows_lane_numbers: Bool = false,  // in place of names, for those who can't go by color
   corner: Corner = Corner {},
+  collapse: Collapse = 0,
+  collapse_goal: Collapse = collapse_steps,
 }
+
+pub fn Display.is_animating(self) -> Bool { @collapse != @collapse_goal }
+
+pub fn Display.animate(edit self) { @collapse += (@collapse_goal - @collapse).sign() }
+
+pub fn Display.reverse_collapse(edit self) { @collapse_goal = collapse_steps - @collapse_goal }
 
 // Each game keeps its sorting while the player is elsewhere.
 pub data App {
@@ -26,5 +39,26 @@ pub fn App.new(puzzles: [Puzzle]) -> App {
 
 pub fn App.open(edit self) {
   @is_playing = true
+  @reset_display()
+}
+
+fn App.reset_display(edit self) {
   @display = Display { shows_lane_numbers: @display.shows_lane_numbers }
+}
+
+// Does what comes next: checks the sorting, or finishes the collapse, or leaves a puzzle that's
+// won.
+pub fn App.proceed(edit self) {
+  edit game = @games[@current]
+  if not game.is_won() {
+    game.check()
+    if game.is_won() { @reset_display() }
+  } else if @display.is_animating() {
+    @display.collapse = @display.collapse_goal
+  } else if @current + 1 < @games.size {
+    @current += 1
+    @open()
+  } else {
+    @is_playing = false
+  }
 }

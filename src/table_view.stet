@@ -1,12 +1,16 @@
 // Draws the multiplication table in the order of the lanes, with each product in its lane's color.
 import extra/tui { Frame, Style }
-import ./app { Display }
+import ./app { Collapse, Display, collapse_steps }
 import ./game { Game }
 import ./grid { Corner, Scale }
+import ./group { Group }
 import ./sorting { Product }
 import ./tile { Tile }
 
 const caption_rows = 1
+
+// The blocks rest at full size for the collapse's other steps, so that they can be seen first.
+const shrinking_steps = 8
 
 pub fn least_width(game: Game, display: Display) -> Size {
   grid.least_width(game.sorting.lanes.size, label_width(game, display))
@@ -21,9 +25,30 @@ data Layout { room: (Size, Size), scale: Scale, last_corner: Corner }
 
 fn Layout.new(game: Game, display: Display, size: (Size, Size)) -> Layout {
   room = (size.0, Size(max(size.1 - caption_rows, 0)))
-  count = game.sorting.lanes.size
-  scale = Scale.fit(room, count, game.puzzle.lane_count, label_width(game, display))
+  var count = game.sorting.lanes.size
+  var scale = Scale.fit(room, count, game.puzzle.lane_count, label_width(game, display))
+  if shown_quotient(game, display) is some(quotient) {
+    scale = collapsing(scale, count / quotient.size(), quotient.size(), display.collapse)
+    count = quotient.size()
+  }
+
   Layout { room, scale, last_corner: scale.last_corner(room, count) }
+}
+
+fn shown_quotient(game: Game, display: Display) -> read Group? {
+  if display.collapse > 0 and game.verdict is some(:won(quotient)) { quotient } else { none }
+}
+
+// A cell of the small table starts as a whole block of the large one, and shrinks to a single cell.
+fn collapsing(cell: Scale, lane_size: Size, lane_count: Size, collapse: Collapse) -> Scale {
+  width = max(cell.width, "{lane_count}".size)
+  extra = (lane_size - 1) * min(collapse_steps - collapse, shrinking_steps)
+  Scale {
+    heading_width: width,
+    width: width + (extra * (cell.width + 1)).ceil_div(shrinking_steps),
+    height: cell.height + (extra * cell.height).ceil_div(shrinking_steps),
+    has_row_gaps: cell.has_row_gaps,
+  }
 }
 
 // Scrolls a table that's drawn at this size, by some rows and columns.
@@ -35,12 +60,33 @@ pub fn draw(edit frame: Frame, game: Game, display: Display) {
   layout = Layout.new(game, display, (frame.columns, frame.rows))
   corner = display.corner.moved((0, 0), layout.last_corner)
   var inner = Frame.new(layout.room)
-  draw_elements(edit inner, game, display, layout.scale, corner)
+  if shown_quotient(game, display) is some(quotient) {
+    draw_lanes(edit inner, quotient, layout.scale, corner)
+  } else {
+    draw_elements(edit inner, game, display, layout.scale, corner)
+  }
 
-  scrolling = if layout.last_corner == Corner {} { "" } else { "w a s d scroll, " }
-  labels = if display.shows_lane_numbers { "names" } else { "lane numbers" }
-  frame.put(0, 0, "Row · column ({scrolling}n for {labels})", Style { dim: true })
+  frame.put(0, 0, caption(game, display, layout), Style { dim: true })
   frame.put_frame(0, caption_rows, inner)
+}
+
+fn caption(game: Game, display: Display, layout: Layout) -> Text {
+  scrolling = if layout.last_corner == Corner {} { "" } else { "   w a s d scroll" }
+  if shown_quotient(game, display) is not none { return "Lane · lane{scrolling}" }
+
+  labels = if display.shows_lane_numbers { "names" } else { "lane numbers" }
+  "Row · column{scrolling}   n shows {labels}"
+}
+
+fn draw_lanes(edit frame: Frame, quotient: Group, scale: Scale, corner: Corner) {
+  headings = List.filled_by(quotient.size(), lane => Tile.of_lane(lane))
+  grid.draw(
+    edit frame,
+    headings,
+    scale,
+    corner,
+    (row, column) => Tile.of_lane(quotient.times(row, column)),
+  )
 }
 
 fn draw_elements(edit frame: Frame, game: Game, display: Display, scale: Scale, corner: Corner) {

@@ -14,6 +14,7 @@ const muted = Style { dim: true }
 const message_rows = 4
 
 const board_gap = 2
+const collapse_beat = 100ms
 
 const scroll_keys: [(Char, (Int, Int)); 4] = [
   ('w', (-1, 0)),
@@ -82,6 +83,10 @@ fn game_screen(game: Game, edit display: Display) {
   })
 
   game_key_list(game)
+  if game.is_won() {
+    if display.is_animating() and ui.every("collapse", collapse_beat) { display.animate() }
+    if ui.is_pressed(:char(' ')) { display.reverse_collapse() }
+  }
 }
 
 // The lanes get what the table can spare, and at least a third of the width.
@@ -114,7 +119,7 @@ fn title_bar(game: Game) {
 
 fn game_keys(edit app: App) {
   sorting_keys(edit app.games[app.current])
-  if ui.is_pressed(:enter) { app.games[app.current].check() }
+  if ui.is_pressed(:enter) { app.proceed() }
   if ui.is_pressed(:char('h')) { app.display.shows_hint = not app.display.shows_hint }
   if ui.is_pressed(:char('n')) {
     app.display.shows_lane_numbers = not app.display.shows_lane_numbers
@@ -142,6 +147,16 @@ fn sorting_keys(edit game: Game) {
 fn last_digit(game: Game) -> Size { min(game.puzzle.lane_count, 9) }
 
 fn game_key_list(game: Game) {
+  if game.is_won() {
+    return key_list([
+      ("Enter", "next"),
+      ("Space", "unfold or fold"),
+      ("x", "play again"),
+      ("Esc", "list"),
+      ("q", "quit"),
+    ])
+  }
+
   key_list([
     ("↑↓", "pick"),
     ("←→/1-{last_digit(game)}", "sort"),

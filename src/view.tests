@@ -27,6 +27,33 @@ fn Player.read_after(edit self, keys: Str) -> Text {
   @press(keys).text().lines().map(line => line.words().list().join(" ")).join("\n")
 }
 
+// Lets any collapse finish, and returns the screen.
+fn Player.wait(edit self) -> Text {
+  for _ in 0..app.collapse_steps {
+    @session.advance(collapse_beat)
+    _ = @press("")
+  }
+
+  @read_after("")
+}
+
+// Returns the small table's rows, which are to the right of the lanes and above the message.
+fn Player.table_rows(edit self) -> List<Text> {
+  screen = @press("").text()
+  lines = screen.lines()
+  start = lines[1].find_bytes("Lane · lane") else panic("the table hasn't collapsed")
+  rows = lines[2..lines.size - message_rows - 1].map(line => {
+    var row = ""
+    for column, char in line.char_list() {
+      if column >= start { row.push_char(char) }
+    }
+
+    row.words().list().join(" ")
+  })
+
+  rows.filter(row => not row.is_empty())
+}
+
 fn screen_after(keys: Str) -> Text {
   var player = Player.new()
   player.read_after(keys)
@@ -160,6 +187,43 @@ test "the products on the screen are true, and do clash" (puzzle: u8, places: [u
   } else {
     expect lanes.is_empty()
   }
+}
+
+test "after a win the table collapses to the lanes' own, and Space unfolds it" {
+  var player = Player.new()
+  expect player.read_after("{down}{down}\r231231\r").contains("Row · column")
+
+  _ = player.wait()
+  expect player.table_rows() == ["1 2 3", "1 3 1 2", "2 1 2 3", "3 2 3 1"]
+  expect player.read_after(" ").contains("Its identity is lane 2")
+  expect player.wait().contains("? 1 2 3 r² r⁵ e r³ r r⁴")
+}
+
+test "moving an element after a win brings back the large table" {
+  var player = Player.new()
+  expect player.read_after("\r1212\r\r").contains("Lane · lane")
+  screen = player.read_after(right)
+  expect screen.contains("Row · column") and not screen.contains("Solved")
+}
+
+test "the whole game can be played through, by the answers that its hints point to" {
+  var player = Player.new()
+  _ = player.press("\r")
+  answers = "1212 1122 123123 111222 11112222 123412341234 12123434 12341234 121212343434 123232323111 123123456456"
+  for answer in answers.words() {
+    expect player.read_after("{answer}\r").contains("Solved!")
+    expect player.wait().contains("Lane · lane")
+    _ = player.press("\r")
+  }
+
+  expect player.read_after("").count("✓ solved") == 11
+}
+
+test "a collapse can be drawn on a screen of any size" (columns: u8, rows: u8) {
+  var player = Player.new()
+  _ = player.press("{down.repeat(6)}\r12123434\r")
+  player.session.resize((Int(columns), Int(rows) % 64))
+  _ = player.wait()
 }
 
 test "any keys can be pressed on a screen of any size" (columns: u8, rows: u8, choices: List<u8>) {
