@@ -93,7 +93,11 @@ fn draw_row(
     if left + scale.width > frame.columns and column > first { return }
 
     width = if ends_lane(headings, column) { scale.width } else { scale.width + 1 }
-    cell(column).draw(edit frame, band.area(left, width))
+    shown = cell(column)
+    shown.draw(edit frame, band.area(left, width))
+    if shown.is_flagged {
+      frame.put(left + scale.width, band.top + (band.height - 1) / 2, "!", tile.flag_style)
+    }
   }
 }
 

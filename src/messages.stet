@@ -46,7 +46,9 @@ fn rejection(game: Game, clash: Clash) {
   ])
   for product in [clash.first, clash.second] {
     ui.styled_text([
-      Run { text: "    " },
+      Run { text: "  " },
+      Run { text: "!", style: tile.flag_style },
+      Run { text: " " },
       name_tag(game, product.left),
       Run { text: " · " },
       name_tag(game, product.right),
@@ -54,6 +56,7 @@ fn rejection(game: Game, clash: Clash) {
       name_tag(game, product.answer),
       Run { text: " in " },
       lane_tag(game, product.answer),
+      Run { text: "." },
     ])
   }
 }

@@ -56,6 +56,18 @@ pub fn scroll(game: Game, edit display: Display, size: (Size, Size), by: (Int, I
   display.corner = display.corner.moved(by, Layout.new(game, display, size).last_corner)
 }
 
+// Scrolls to the cells that a rejection names, in case the table doesn't fit.
+pub fn scroll_to_clash(game: Game, edit display: Display) {
+  some(:rejected(clash)) = game.verdict else return
+  order = game.sorting.in_lane_order()
+  row = order.find_where(left => left == clash.first.left or left == clash.second.left)
+  column = order.find_where(right => right == clash.first.right or right == clash.second.right)
+  display.corner = Corner {
+    row: row else panic("every element has a row"),
+    column: column else panic("every element has a column"),
+  }
+}
+
 pub fn draw(edit frame: Frame, game: Game, display: Display) {
   layout = Layout.new(game, display, (frame.columns, frame.rows))
   corner = display.corner.moved((0, 0), layout.last_corner)
@@ -92,14 +104,14 @@ fn draw_lanes(edit frame: Frame, quotient: Group, scale: Scale, corner: Corner) 
 fn draw_elements(edit frame: Frame, game: Game, display: Display, scale: Scale, corner: Corner) {
   order = game.sorting.in_lane_order()
   headings = order.map(element => {
-    Tile { ..element_tile(game, display, element), is_marked: element == game.selected }
+    Tile { ..element_tile(game, display, element), is_selected: element == game.selected }
   })
 
   grid.draw(edit frame, headings, scale, corner, (row, column) => {
     (left, right) = (order[row], order[column])
     answer = game.puzzle.topic.group.times(left, right)
-    is_marked = is_in_clash(game, Product { left, right, answer })
-    Tile { ..element_tile(game, display, answer), is_marked }
+    is_flagged = is_in_clash(game, Product { left, right, answer })
+    Tile { ..element_tile(game, display, answer), is_flagged }
   })
 }
 

@@ -5,12 +5,21 @@ import ./topic { Topic }
 // Light colors from the 256-color palette. The first few differ in brightness as well as hue.
 const lane_colors: [u8; 12] = [75, 214, 157, 211, 228, 141, 44, 203, 153, 106, 224, 173]
 const black = 16
+const white = 231
+
+pub const flag_style = Style { color: :numbered(white), background: :numbered(160), bold: true }
 
 // A longer name is cut short on a tile, and shown whole in messages.
 const max_name_width = 14
 
 // A heading has colored text on black, so that it isn't taken for one of the cells beside it.
-pub data Tile { text: Text, lane: Size?, is_heading: Bool = false, is_marked: Bool = false }
+pub data Tile {
+  text: Text,
+  lane: Size?,
+  is_heading: Bool = false,
+  is_selected: Bool = false,
+  is_flagged: Bool = false,
+}
 
 // A ruled area has a line along its bottom.
 pub data Area { left: Int, top: Int, width: Size, height: Size = 1, is_ruled: Bool = false }
@@ -35,19 +44,22 @@ pub fn name_width(topic: Topic) -> Size {
   min(width, max_name_width)
 }
 
-pub fn Tile.draw(self, edit frame: Frame, area: Area) {
-  var colors = lane_style(@lane)
-  if @is_heading {
-    if @lane is some(lane) { colors.color = lane_color(lane) }
-    colors.background = :numbered(black)
+fn Tile.style(self) -> Style {
+  // Reverse video shows on a terminal with no colors too.
+  heading = Style { ..lane_style(none), background: :numbered(black), bold: true }
+  if @is_selected {
+    return Style { ..heading, color: :numbered(white), reverse: true }
   }
 
+  if not @is_heading { return lane_style(@lane) }
+  if @lane is some(lane) { Style { ..heading, color: lane_color(lane) } } else { heading }
+}
+
+pub fn Tile.draw(self, edit frame: Frame, area: Area) {
   label = tui.truncate(@text, area.width)
   indent = (area.width - tui.display_width(label)) / 2
   for row in 0..area.height {
-    // A mark is in reverse video, so that it shows on a terminal with no colors too.
-    underline = area.is_ruled and row == area.height - 1
-    style = Style { ..colors, reverse: @is_marked, bold: @is_marked or @is_heading, underline }
+    style = Style { ..@style(), underline: area.is_ruled and row == area.height - 1 }
     frame.put(area.left, area.top + row, " ".repeat(area.width), style)
     if row == (area.height - 1) / 2 { frame.put(area.left + indent, area.top + row, label, style) }
   }

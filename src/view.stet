@@ -119,7 +119,11 @@ fn title_bar(game: Game) {
 
 fn game_keys(edit app: App) {
   sorting_keys(edit app.games[app.current])
-  if ui.is_pressed(:enter) { app.proceed() }
+  if ui.is_pressed(:enter) {
+    app.proceed()
+    table_view.scroll_to_clash(app.games[app.current], edit app.display)
+  }
+
   if ui.is_pressed(:char('h')) { app.display.shows_hint = not app.display.shows_hint }
   if ui.is_pressed(:char('n')) {
     app.display.shows_lane_numbers = not app.display.shows_lane_numbers

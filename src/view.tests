@@ -108,8 +108,10 @@ test "a name has its lane's color, wherever it is" {
       for (name, lane) in [("r", some(Size(0))), ("r²", some(Size(1))), ("r³", none)] {
         if not run.text.words().has(name) { continue }
 
-        // Headings are bold, and have the color in their text.
-        if run.style.bold {
+        // Headings are bold, and have the color in their text, apart from the selected element's.
+        if run.style.reverse {
+          expect name == "r³"
+        } else if run.style.bold {
           expect run.style.color
             == (lane.map(n => tile.lane_color(n)) else tile.lane_style(none).color)
         } else {
@@ -144,13 +146,19 @@ test "a rejection shows two products, and marks them in the table" {
   var player = Player.new()
   expect player.read_after("\r1122\r").contains("""
     No: lane 1 times lane 1 lands in two different lanes.
-    e · e = e in lane 1
-    r · r = r² in lane 2
+    ! e · e = e in lane 1 .
+    ! r · r = r² in lane 2 .
     """)
 
-  // The first two are the selected element's headings.
-  expect ui.highlighted_text(player.press("")).words().list().join(" ") == "e e e r²"
+  screen = player.read_after("")
+  expect screen.contains("e e ! r r² r³\n") and screen.contains("r r r² ! r³ e\n")
+  expect screen.count("!") == 4
   expect not player.read_after(right).contains("No:")
+}
+
+test "a rejection scrolls to its cells" {
+  var player = Player.new((50, 16))
+  expect player.read_after("{down.repeat(5)}\r112{"sd".repeat(20)}\r").count("!") == 4
 }
 
 test "an unfinished sorting says what's missing" {
@@ -175,7 +183,7 @@ test "the products on the screen are true, and do clash" (puzzle: u8, places: [u
   var lanes = List<List<Size?>>()
   screen = player.read_after("{keys}\r")
   for line in screen.lines() {
-    [a, "·", b, "=", answer, "in", "lane", number] = line.words().list() else continue
+    ["!", a, "·", b, "=", answer, "in", "lane", number, "."] = line.words().list() else continue
     shown = [a, b, answer].map(name => player.game().sorting.lanes[element_named(topic, name)])
     expect product_of(topic, a, b) == answer and not shown.has(none)
     expect shown[2] is some(lane) and number == "{lane + 1}"
