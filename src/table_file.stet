@@ -1,0 +1,122 @@
+// Reads an instructor's table, in the format that README.md describes. It needn't be a group yet.
+import unicode
+import extra/tui
+import ./group { Table }
+
+pub data Settings { title: Text? = none, hint: Text? = none, lane_counts: List<Size>? = none }
+
+pub data TableFile { settings: Settings, names: List<Text>, table: Table }
+  where names.size == table.size()
+
+// Why a file can't be played, worded for the instructor.
+pub data Refusal { reason: Text }
+
+data Line { number: Size, text: Str, first: Str, rest: List<Str> }
+
+fn Line.refusal(self, reason: Str) -> Refusal { Refusal { reason: "line {@number}: {reason}" } }
+
+pub fn parse(text: Str) -> TableFile {
+  lines = content_lines(text)
+  top = lines.find_where(line => not line.first.contains(":"))
+    else fail Refusal { reason: "there's no table in it" }
+
+  settings = read_settings(lines[..top])
+  elements = read_heading(lines[top])
+  TableFile { settings, names: elements.keys(), table: read_rows(lines[top + 1..], elements) }
+}
+
+// Leaves out blank lines, comments and a byte-order mark.
+fn content_lines(text: Str) -> List<Line> {
+  var lines = List<Line>()
+  for index, line in text.trim_prefix("\u{feff}").lines() {
+    words = unicode.words(line)
+    if words.is_empty() or words[0].starts_with("#") { continue }
+    lines.push(Line { number: index + 1, text: line, first: words[0], rest: copy words[1..] })
+  }
+
+  lines
+}
+
+fn read_settings(lines: [Line]) -> Settings {
+  var settings = Settings {}, seen = Set<Text>()
+  for line in lines {
+    (before, after) = line.text.cut(':')
+    key = unicode.trim(before)
+    value = unicode.trim(after else panic("a setting has a colon"))
+    match key {
+      "title" => settings.title = value
+      "hint" => settings.hint = value
+      "lanes" => settings.lane_counts = read_lane_counts(line, value)
+      else => fail line.refusal("the settings are title, hint and lanes, and not {key}")
+    }
+
+    if value.is_empty() { fail line.refusal("{key} is blank") }
+    if seen.has(key) { fail line.refusal("{key} is set twice") }
+    seen.add(key)
+  }
+
+  settings
+}
+
+fn read_lane_counts(line: Line, value: Str) -> List<Size> {
+  var counts = List<Size>()
+  for word in unicode.words(value) {
+    if word.to_int() is some(number) and Size.of(number) is some(count) and count >= 1 {
+      counts.push(count)
+    } else {
+      fail line.refusal("{word} isn't a number of lanes")
+    }
+  }
+
+  counts
+}
+
+// Gives each element's position by its name. The heading's first word is just the table's corner.
+fn read_heading(line: Line) -> Map<Text, Size> {
+  if line.rest.is_empty() {
+    fail line.refusal("expected a corner such as *, and then the elements")
+  }
+
+  var elements = Map<Text, Size>()
+  for position, name in line.rest {
+    if not is_name(name) { fail line.refusal("{name} can't be an element's name") }
+    if elements.has(name) { fail line.refusal("{name} heads two columns") }
+    elements[name] = position
+  }
+
+  elements
+}
+
+// A name has to be visible, and its row mustn't look like a comment.
+fn is_name(word: Str) -> Bool {
+  tui.display_width(word) > 0
+    and not word.starts_with("#")
+    and not word.char_list().any(char => char.is_unsafe_to_print())
+}
+
+fn read_rows(lines: [Line], elements: Map<Text, Size>) -> Table {
+  var found = Map<Size, List<Size>>()
+  for line in lines {
+    if line.rest.size != elements.size {
+      fail line.refusal(
+        "this row has {line.rest.size.with_noun("product", "products")} after its name, but the "
+          + "heading has {elements.size.with_noun("element", "elements")} after its corner"
+      )
+    }
+
+    left = look_up(line, line.first, elements)
+    if found.has(left) { fail line.refusal("{line.first} already has a row") }
+    found[left] = line.rest.map(name => look_up(line, name, elements))
+  }
+
+  var rows = List<List<Size>>()
+  for name, element in elements {
+    rows.push(found.swap_remove(element) else fail Refusal { reason: "{name} has no row" })
+  }
+
+  Table.new(rows)
+}
+
+fn look_up(line: Line, name: Str, elements: Map<Text, Size>) -> Size {
+  elements.get(name) else fail line.refusal("{name} isn't one of the elements in the heading")
+}

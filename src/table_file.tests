@@ -1,0 +1,63 @@
+const pair = "* e a\ne e a\na a e\n"
+
+fn refusal(text: Str) -> Text {
+  _ = parse(text) catch e { return e.reason }
+  "accepted"
+}
+
+test "a row's name is on the left of its products, and rows can come in any order" {
+  file = parse("* x y\ny x x\nx y x")
+  expect file.names == ["x", "y"] and file.table.rows == [[1, 0], [0, 0]]
+  expect parse("* x y\nx x y\ny x y").table.rows == [[0, 1], [0, 1]]
+}
+
+test "settings come before the table, and are optional" {
+  expect parse(pair).settings == Settings {}
+  expect parse("title: Week 3: signs \nlanes:1 2\nhint: Look.\n{pair}").settings
+    == Settings { title: "Week 3: signs", hint: "Look.", lane_counts: [1, 2] }
+}
+
+test "comments, tabs, no-break spaces, CR LF and a byte-order mark make no difference" {
+  expect parse("\u{feff}# Two\r\n\r\n*\te\u{a0}a\r\n e e a\r\n # Next\r\n a a e") == parse(pair)
+}
+
+test "a faulty setting is refused" {
+  expect refusal("lane: 2\n{pair}")
+    == "line 1: the settings are title, hint and lanes, and not lane"
+  expect refusal("lanes:\n{pair}") == "line 1: lanes is blank"
+  expect refusal("title: A\n\ntitle: B\n{pair}") == "line 3: title is set twice"
+
+  count = each("0", "-2", "two", "9223372036854775807", "99999999999999999999")
+  expect refusal("lanes: {count}\n{pair}") == "line 1: {count} isn't a number of lanes"
+}
+
+test "a faulty heading is refused" {
+  expect refusal("") == "there's no table in it"
+  expect refusal("*") == "line 1: expected a corner such as *, and then the elements"
+  expect refusal("* e e") == "line 1: e heads two columns"
+
+  name = each("#1", "\x1b[2J", "\u{200b}")
+  expect refusal("* {name}") == "line 1: {name} can't be an element's name"
+}
+
+test "a faulty row is refused" {
+  expect refusal("* e a\ne e a") == "a has no row"
+  expect refusal("{pair}a a e") == "line 4: a already has a row"
+  expect refusal("* e a\ne e a\na a b") == "line 3: b isn't one of the elements in the heading"
+  expect refusal("e a\ne e a\na a e")
+    == "line 2: this row has 2 products after its name, but the heading has 1 element after its corner"
+}
+
+test "any table reads back as it was written" (entries: [[u8; 4]; 4]) {
+  rows = entries.map(row => row.map(entry => Size(entry % 4)))
+  var text = "* 0 1 2 3\n"
+  for left, row in rows { text.add("{left} {row.map(entry => "{entry}").join(" ")}\n") }
+  expect parse(text).table.rows == rows
+}
+
+test "no damage makes it panic" (at: u8, damage: Text) {
+  text = "lanes: 2\n{pair}"
+  cut = at % text.size
+  _ = refusal("{text[..cut]}{damage}{text[cut..]}")
+  _ = refusal("{text[..cut]}{damage}")
+}
