@@ -1,0 +1,46 @@
+fn clock(hours: Size) -> Text {
+  var text = "* {List.filled_by(hours, hour => "{hour}").join(" ")}\n"
+  for a in 0..hours {
+    text.add("{a} {List.filled_by(hours, b => "{(a + b) % hours}").join(" ")}\n")
+  }
+
+  text
+}
+
+fn lane_counts(text: Str) -> List<Size> { puzzles(text, "").map(puzzle => puzzle.lane_count) }
+
+fn refusal(text: Str) -> Text {
+  _ = puzzles(text, "") catch e { return e.reason }
+  "accepted"
+}
+
+test "there's a puzzle for each number of lanes that the file lists" {
+  expect lane_counts("lanes: 3 1 6\n{clock(6)}") == [3, 1, 6]
+}
+
+test "with none listed, there's one for each quotient that takes some thought" {
+  expect lane_counts(clock(12)) == [2, 3, 4, 6]
+  expect lane_counts(clock(5)) == [5] and lane_counts(clock(1)) == [1]
+}
+
+test "the file's title and hint replace the defaults" {
+  plain = puzzles(clock(4), "four.txt")[0]
+  expect plain.topic.title == "four.txt" and plain.hint.contains("the one with 0 multiplies")
+
+  worded = puzzles("title: Four\nhint: Parity.\n{clock(4)}", "four.txt")[0]
+  expect worded.topic.title == "Four" and worded.hint == "Parity."
+}
+
+test "a number of lanes that can't be won is refused" {
+  count = each(4, 7, 1 << 56)
+  expect refusal("lanes: 2 {count}\n{clock(6)}")
+    == "no sorting into {count} lanes can win. These numbers of lanes can: 1, 2, 3, 6"
+}
+
+test "a table that isn't a group is refused with the reason" {
+  expect refusal("* a b\na a b\nb a b").starts_with("this isn't a group: no element is an identity")
+  expect refusal("* 1 0\n1 1 0\n0 0 0")
+    == "this isn't a group: 0 has no inverse, which would give 1 from both sides"
+  expect refusal("* e a b\ne e a b\na a e a\nb b a e")
+    == "this isn't a group: (a·a)·b = b, but a·(a·b) = e"
+}
