@@ -1,17 +1,27 @@
-// symmetries
+// symmetries [--check] [FILE]
 //
 // Plays Sort the Symmetries on the terminal until the player quits.
 import cli
 import io
+import printf
 import screen_io { ScreenIo }
+import system
 import terminal
 import extra/term_ui as ui
 import ./app { App }
 import ./catalog
+import ./lesson
+import ./puzzle { Puzzle }
+import ./table_file { Refusal }
 import ./view
 
 // A puzzle of sorting a group's elements into lanes that can be multiplied.
-data Options is cli.Cli {}
+data Options {
+  file: cli.File?,  // a multiplication table to play, in place of the built-in puzzles
+  check: Bool,      // check the table and list its puzzles, without playing
+}
+
+Options is cli.Cli { file as "FILE" }
 
 // How long the program has to finish after a signal such as SIGTERM.
 const time_to_stop = 5s
@@ -30,9 +40,30 @@ fn run_on_screen(edit app: App) -> ui.Ending {
   ending
 }
 
+fn load(options: Options) -> List<Puzzle> {
+  file = options.file else return catalog.puzzles()
+  text = io.read_text(file.path()) catch e { fail Refusal { reason: "{e.unquoted()}" } }
+  lesson.puzzles(text, file.text()) catch e { fail Refusal { reason: "{file.text()}: {e.reason}" } }
+}
+
+fn summary(puzzle: Puzzle) -> Text {
+  elements = puzzle.topic.group.size().with_noun("element", "elements")
+  lanes = puzzle.lane_count.with_noun("lane", "lanes")
+  "{printf.replace_control_chars(puzzle.topic.title)}: a group of {elements}, into {lanes}"
+}
+
 fn main() -> u8 {
-  _ = cli.read<Options>("symmetries") catch e { return cli.report(e) }
-  var app = App.new(catalog.puzzles())
+  options = cli.read<Options>("symmetries") catch e { return cli.report(e) }
+  puzzles = load(options) catch e {
+    return io.report(1, "symmetries: {system.unquoted_line(e.reason)}")
+  }
+
+  if options.check {
+    for puzzle in puzzles { Console.print(summary(puzzle)) }
+    return 0
+  }
+
+  var app = App.new(puzzles)
   ending = run_on_screen(edit app) catch e {
     return io.report(1, "symmetries: can't use the terminal: {e}")
   }

@@ -1,9 +1,10 @@
 // These tests run the real main on a fake terminal. Time is simulated, so waiting takes no time.
 import sockets { FakeSignals }
-import system { FakeEnv, FakeLog, FakeStdin, FakeStdout }
+import system { FakeDisk, FakeEnv, FakeLog, FakeStdin, FakeStdout }
 import unix { FakeTerminal }
 
 with Env = FakeEnv.new(),
+  Fs, Disk = FakeDisk.new(),
   Log = FakeLog.new(),
   Signals = FakeSignals.new(),
   Stdin = FakeStdin { input: [], stays_open: true },
@@ -35,4 +36,47 @@ test "the terminal is put back after SIGTERM" {
 test "it says so if there's no terminal" {
   Terminal.attached = false
   expect main() == 1 and Log.lines.any(line => line.contains("can't use the terminal"))
+}
+
+fn give_table(text: Str) {
+  Env.arguments.push("table.txt")
+  Fs.files["table.txt"] = copy text.bytes
+}
+
+test "an instructor's table can be played" {
+  run_as_written()
+  give_table("title: Signs\n* + -\n+ + -\n- - +")
+  Stdin.after(1s, "\r12\r")
+  Stdin.after(5s, "q")
+  expect main() == 0 and Stdout.out.contains("Signs") and Stdout.out.contains("Solved!")
+}
+
+test "a table that isn't a group is refused before anything is drawn" {
+  run_as_written()
+  give_table("* 1 0\n1 1 0\n0 0 0")
+  expect main() == 1 and Stdout.out.is_empty()
+  expect Log.lines is [line]
+    and line.starts_with("symmetries: table.txt: this isn't a group: 0 has")
+}
+
+test "a missing file is reported" {
+  run_as_written()
+  Env.arguments.push("table.txt")
+  expect main() == 1 and Log.lines == ["symmetries: table.txt: no such file or folder"]
+}
+
+test "--check needs no terminal" {
+  run_as_written()
+  Terminal.attached = false
+  Env.arguments.push("--check")
+  give_table("* + -\n+ + -\n- - +")
+  expect main() == 0 and Stdout.out == "table.txt: a group of 2 elements, into 2 lanes\n"
+}
+
+test "a file can't send control codes to the terminal" {
+  run_as_written()
+  Env.arguments.push("--check")
+  give_table(each("title: \x1b[2J\n* e\ne e", "* \x1b[2J"))
+  _ = main()
+  expect not Stdout.out.contains("\x1b") and not Log.lines.any(line => line.contains("\x1b"))
 }
