@@ -6,6 +6,10 @@ import ./tile { Area, Tile }
 const pointer_width = 2
 const heading_rows = 2
 
+pub fn least_width(game: Game) -> Size {
+  pointer_width + column_count(game) * column_width(game, 0)
+}
+
 // How wide to make the lanes, if `room` columns can be spared for them.
 pub fn width(game: Game, room: Size) -> Size {
   min(pointer_width + column_count(game) * column_width(game, room), room)
@@ -33,16 +37,17 @@ pub fn draw(edit frame: Frame, game: Game) {
   lane_width = column_width(game, frame.columns)
   element_count = game.sorting.lanes.size
   first_element = first_shown(element_count, frame.rows - heading_rows, game.selected)
-  first_column = first_shown(
-    column_count(game),
-    (frame.columns - pointer_width) / lane_width,
-    column_of(game, game.selected),
-  )
+  shown_columns = ((frame.columns - pointer_width) / lane_width).clamp(1, column_count(game))
+  first_column = first_shown(column_count(game), shown_columns, column_of(game, game.selected))
 
-  frame.put(pointer_width, 0, "Lanes", Style { dim: true })
+  is_partial = shown_columns < column_count(game) or frame.rows - heading_rows < element_count
+  frame.put(pointer_width, 0, if is_partial { "Lanes   arrows show more" } else { "Lanes" }, Style {
+    dim: true,
+  })
+
   selected_row = heading_rows + game.selected - first_element
   frame.put(0, selected_row, "> {"─".repeat(frame.columns)}", Style { bold: true })
-  for column in first_column..min(column_count(game), first_column + frame.columns) {
+  for column in first_column..first_column + shown_columns {
     place = Size.of(column - 1)
     left = pointer_width + (column - first_column) * lane_width
     Tile.of_lane(place).as_heading().draw(edit frame, Area { left, top: 1, width: lane_width })

@@ -83,7 +83,8 @@ fn selected_element(game: Game) {
       picture(element.picture, Style { bold: true })
     }
 
-    ui.column(width: :fill, () => {
+    // On a narrow screen, this would otherwise wrap until it left no room for the board.
+    ui.column(width: :fill, height: :at_most(3), () => {
       ui.styled_text([name_tag(game, game.selected), Run { text: " {element.meaning}" }])
       ui.text(
         "Any two lanes must multiply into a single lane: use every lane, and make each block of the table one color.",

@@ -86,7 +86,7 @@ fn caption(game: Game, display: Display, layout: Layout) -> Text {
   scrolling = if layout.last_corner == Corner {} { "" } else { "   w a s d scroll" }
   if shown_quotient(game, display) is not none { return "Lane · lane{scrolling}" }
 
-  labels = if display.shows_lane_numbers { "names" } else { "lane numbers" }
+  labels = if display.shows_lane_numbers { "names" } else { "lanes" }
   "Row · column{scrolling}   n shows {labels}"
 }
 

@@ -56,7 +56,7 @@ fn Tile.style(self) -> Style {
 }
 
 pub fn Tile.draw(self, edit frame: Frame, area: Area) {
-  label = tui.truncate(@text, area.width)
+  label = tui.truncate(@text, min(area.width, max_name_width))
   indent = (area.width - tui.display_width(label)) / 2
   for row in 0..area.height {
     style = Style { ..@style(), underline: area.is_ruled and row == area.height - 1 }

@@ -79,7 +79,7 @@ fn game_screen(game: Game, edit display: Display) {
 
   ui.row(() => {
     ui.column(width: :fill, () => messages.show(game, display.shows_hint))
-    ui.column(height: :fixed(message_rows), () => {})
+    ui.column(height: :fixed(message_rows), () => {})  // This props the row open.
   })
 
   game_key_list(game)
@@ -89,9 +89,10 @@ fn game_screen(game: Game, edit display: Display) {
   }
 }
 
-// The lanes get what the table can spare, and at least a third of the width.
+// The lanes get what the table can spare, or else what they need, up to half of the width.
 fn board(game: Game, edit display: Display, columns: Size, rows: Size) {
-  spare = max(columns - board_gap - table_view.least_width(game, display), columns / 3)
+  needed = min(lanes_view.least_width(game), columns / 2)
+  spare = max(columns - board_gap - table_view.least_width(game, display), needed)
   lanes_width = lanes_view.width(game, spare)
   ui.row(gap: board_gap, () => {
     ui.canvas(width: :fixed(lanes_width), (edit frame) => lanes_view.draw(edit frame, game))

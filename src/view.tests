@@ -142,6 +142,15 @@ test "a table that doesn't fit scrolls to its far corner, and straight back" {
   expect player.read_after("a").contains("11h 4h 5h 6h 7h 8h 9h\n")
 }
 
+test "lanes that don't fit say so, and follow the selected element" {
+  var player = Player.new((40, 14))
+  screen = player.read_after("{down.repeat(10)}\r")
+  expect screen.contains("Lanes arrows") and screen.contains("? 1 2 3 4 e")
+
+  moved = player.read_after("{up}{right.repeat(6)}")
+  expect moved.contains("\n2 3 4 5 6 ") and moved.contains("─r⁵f")
+}
+
 test "a rejection shows two products, and marks them in the table" {
   var player = Player.new()
   expect player.read_after("\r1122\r").contains("""
