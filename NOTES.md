@@ -18,3 +18,13 @@
 5. **I only ever play on a group.** An instructor's table that isn't a group is refused with a true
    reason, and no group is said not to be one.
 6. **Every puzzle that I'm given can be won.**
+
+## Other rules
+- A sorting is only judged at Enter. Moving any element takes the verdict away, even a win.
+- Each puzzle keeps its sorting and its "solved" mark until the program ends. Nothing is saved.
+- Enter during a collapse skips to its end. After the last puzzle, it goes back to the list.
+- A simple group with no `lanes` setting gets one puzzle, with a lane for each element.
+- A file's rows may come in any order, and its identity needn't be first. Names are compared exactly,
+  and can't be invisible, hold control characters or begin with #.
+- There's no limit on a group's size. Colors repeat after the twelfth lane, and a name that's wider
+  than 14 columns is cut short in the lanes and the table, but not in a rejection.
