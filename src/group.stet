@@ -147,5 +147,4 @@ pub proof fn Group.image_is_group(self, image: [Size], other: Table) {
   prove other.is_identity(image[@identity])
   prove every a in 0..@size() { @table.has_inverse(a, @identity) }
   prove every a in 0..@size() { other.has_inverse(image[a], image[@identity]) }
-  prove every x in 0..other.size() { other.has_inverse(x, image[@identity]) }
 }

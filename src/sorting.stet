@@ -144,6 +144,8 @@ fn Sorting.find_clash(self, group: Group) -> Clash? {
   var samples: Samples = Map()
   for left in 0..group.size() {
     invariant @has_samples(group, samples)
+
+    // Every product so far agrees with its sample, and so with the others from that pair of lanes.
     invariant every a in 0..left, b in 0..group.size() { @matches_sample(group, samples, a, b) }
 
     for right in 0..group.size() {
