@@ -1,3 +1,5 @@
+import random
+import ./group { Group, Table }
 import ./topic { Topic }
 
 pub fn element_named(topic: Topic, name: Str) -> Size {
@@ -6,4 +8,21 @@ pub fn element_named(topic: Topic, name: Str) -> Size {
 
 pub fn product_of(topic: Topic, left: Str, right: Str) -> Text {
   topic.name(topic.group.times(element_named(topic, left), element_named(topic, right)))
+}
+
+pub fn shuffled_numbers(count: Size, edit rng: random.Rng) -> List<Size> {
+  var numbers = List.filled_by(count, number => Size(number))
+  rng.shuffle(edit numbers)
+  numbers
+}
+
+// The same group, with its elements listed in this order. Every built-in group has its identity
+// first, but an instructor's needn't.
+pub fn reordered(topic: Topic, order: [Size]) -> Topic {
+  rows: List<List<Size>> = order.map(a => order.map(b => {
+    order.find(topic.group.times(a, b)) else panic("the order leaves out an element")
+  }))
+
+  group = Group.check(Table.new(rows))
+  Topic { title: topic.title, group, elements: order.map(element => topic.elements[element]) }
 }

@@ -1,3 +1,6 @@
+import random
+import ./catalog
+import ./helpers { reordered, shuffled_numbers }
 import ./shapes { Polygon }
 
 fn winnable_counts(group: Group) -> List<Size> {
@@ -18,6 +21,15 @@ test "it finds the quotients that the textbooks list" {
   expect winnable_counts(shapes.turns_and_flips(:hexagon).group) == [1, 2, 4, 6, 12]
   expect winnable_counts(shapes.tetrahedron().group) == [1, 3, 12]
   expect winnable_counts(shapes.clock().group) == [1, 2, 3, 4, 6, 12]
+}
+
+test "it finds the same quotients however the elements are listed" (seed: u64) {
+  var rng = random.new(seed)
+  for puzzle in catalog.puzzles() {
+    topic = puzzle.topic.value
+    shuffled = reordered(topic, shuffled_numbers(topic.group.size(), edit rng))
+    expect winnable_counts(shuffled.group) == winnable_counts(topic.group)
+  }
 }
 
 // Counts the ways to finish a sorting and win, by trial and error, without any group theory. Lanes
