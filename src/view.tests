@@ -1,6 +1,9 @@
 // A Session runs the view with no terminal.
+import random
 import ./catalog
-import ./helpers { element_named, product_of }
+import ./helpers { element_named, product_of, reordered, shuffled_numbers }
+import ./puzzle { Puzzle }
+import ./solver
 import ./tile
 
 const up = "\x1b[A"
@@ -251,4 +254,121 @@ test "any keys can be pressed on a screen of any size" (columns: u8, rows: u8, c
     player.session.send_event(events[choice % events.size])
     _ = player.press("")
   }
+}
+
+// A puzzle, and the digit that's typed for each element. The screen is compared with these, and not
+// with the game's own sorting or verdict.
+data Attempt { puzzle: Puzzle, digits: List<Size> }
+
+// A win at this puzzle, with its elements and its lanes both shuffled.
+fn Attempt.winning(listed: Puzzle, edit rng: random.Rng) -> Attempt {
+  topic = reordered(listed.topic.value, shuffled_numbers(listed.topic.group.size(), edit rng))
+  puzzle = Puzzle.new(Frozen.of(topic), listed.lane_count, "") else panic("it can't be posed")
+  solution = solver.solve(topic.group, puzzle.lane_count) else panic("it can't be won")
+  lanes = shuffled_numbers(puzzle.lane_count, edit rng)
+  Attempt { puzzle, digits: solution.lanes.map(place => lanes[place else panic("unsorted")] + 1) }
+}
+
+// Types the digits, and presses Enter.
+fn Attempt.play(self) -> Player {
+  var player = Player { app: App.new([@puzzle]), session: ui.Session.new((80, 24)) }
+  _ = player.press("\r{@digits.map(digit => "{digit}").join("")}\r")
+  player
+}
+
+test "the small table on the screen agrees with every product" (seed: u64) {
+  var rng = random.new(seed)
+  attempt = Attempt.winning(catalog.puzzles()[each(0..11)], edit rng)
+  (group, digits) = (attempt.puzzle.topic.group, attempt.digits)
+  var player = attempt.play()
+  _ = player.press("\r")
+
+  // Row 0 and column 0 are the headings, so a lane's number is also its position.
+  rows = player.table_rows().map(row => row.words().map(word => word.to_int() else panic("{word}")))
+  expect rows[0] == List.filled_by(attempt.puzzle.lane_count, lane => lane + 1)
+  for a, row in digits {
+    expect rows[row][0] == row
+    for b, column in digits { expect rows[row][column] == digits[group.times(a, b)] }
+  }
+}
+
+test "the last puzzle's lanes don't commute, and a cell is its row times its column" {
+  var player = Player.new()
+  _ = player.press("{down.repeat(10)}\r123123456456\r\r")
+  expect player.table_rows() == [
+    "1 2 3 4 5 6",
+    "1 1 2 3 4 5 6",
+    "2 2 3 1 5 6 4",  // r·f is rf, in lane 5.
+    "3 3 1 2 6 4 5",
+    "4 4 6 5 1 3 2",  // f·r is r²f, in lane 6.
+    "5 5 4 6 2 1 3",
+    "6 6 5 4 3 2 1",
+  ]
+}
+
+test "a win names the identity's lane, wherever the identity is listed" (seed: u64) {
+  var rng = random.new(seed)
+  attempt = Attempt.winning(catalog.puzzles()[each(0..11)], edit rng)
+  elements = attempt.puzzle.topic.elements
+  identity = elements.find_where(element => element.name is "e" | "0h" | "1") else panic("none")
+  var player = attempt.play()
+  expect player.read_after("").contains("""
+    Solved! The lanes form a group of {attempt.puzzle.lane_count} elements, called a quotient group.
+    Its identity is lane {attempt.digits[identity]} , a normal subgroup.
+    """)
+}
+
+// A win with a few elements moved. Its clash can be anywhere in the table, whereas a random sorting
+// nearly always has one in the first rows.
+fn Attempt.near_miss(listed: Puzzle, edit rng: random.Rng) -> Attempt {
+  var attempt = Attempt.winning(listed, edit rng)
+  for _ in 0..rng.between(1, 3) {
+    attempt.digits[rng.below(attempt.digits.size)] = rng.between(0, listed.lane_count)
+  }
+
+  attempt
+}
+
+fn Attempt.digit_of(self, name: Str) -> Size { @digits[element_named(@puzzle.topic.value, name)] }
+
+fn Attempt.has_clash(self) -> Bool {
+  var landings = Map<(Size, Size), Set<Size>>()
+  for a, row in @digits {
+    for b, column in @digits {
+      answer = @digits[@puzzle.topic.group.times(a, b)]
+      if not [row, column, answer].has(0) {
+        landings.get_or_insert((row, column), Set()).add(answer)
+      }
+    }
+  }
+
+  landings.any((_, answers) => answers.size > 1)
+}
+
+test "each line of a rejection is true of what was typed" (seed: u64) {
+  var rng = random.new(seed)
+  attempt = Attempt.near_miss(catalog.puzzles()[each(0..11)], edit rng)
+  var player = attempt.play(), landings = List<Size>()
+  screen = player.read_after("")
+  for line in screen.lines() {
+    ["!", a, "·", b, "=", answer, "in", "lane", number, "."] = line.words().list() else continue
+    (row, column, landing) = (attempt.digit_of(a), attempt.digit_of(b), attempt.digit_of(answer))
+    expect screen.contains("No: lane {row} times lane {column} lands in two different lanes.")
+    expect product_of(attempt.puzzle.topic.value, a, b) == answer and number == "{landing}"
+    landings.push(landing)
+  }
+
+  if attempt.has_clash() {
+    expect landings is [first, second] and first != second
+  } else {
+    expect landings.is_empty() and not screen.contains("No:")
+  }
+}
+
+test "a rejection names the left lane, and then the right" {
+  expect screen_after("{down.repeat(10)}\r12312345646\r").contains("""
+    No: lane 2 times lane 4 lands in two different lanes.
+    ! r · f = rf in lane 5 .
+    ! r · r³f = r⁴f in lane 6 .
+    """)
 }
