@@ -372,3 +372,97 @@ test "a rejection names the left lane, and then the right" {
     ! r · r³f = r⁴f in lane 6 .
     """)
 }
+
+// A word on the board. It's flagged if a ! follows it.
+data Label { text: Text, style: Style, column: Size, is_flagged: Bool = false }
+
+// The two panes' labels, a row at a time, starting with their headings.
+data Board { lanes: List<List<Label>> = [], table: List<List<Label>> = [] }
+
+fn labels_in(runs: [Run]) -> List<Label> {
+  var labels = List<Label>(), column: Size = 0, is_in_word = false
+  for run in runs {
+    for char in run.text.chars {
+      was_in_word = replace(edit is_in_word, char is not ' ' | '─' | '┊' | '>' | '!')
+      if is_in_word and not was_in_word {
+        labels.push(Label { text: "", style: run.style, column })
+      }
+
+      if is_in_word { labels[labels.size - 1].text.push_char(char) }
+      if char == '!' { labels[labels.size - 1].is_flagged = true }
+      column += 1
+    }
+  }
+
+  labels
+}
+
+// Reads a screen that's wide enough for its messages not to wrap.
+fn Player.board(edit self) -> Board {
+  frame = @press("")
+  rows = frame.runs()[..frame.rows - message_rows - 1].map(runs => labels_in(runs))
+  caption = rows[1].first_where(label => label.text is "Row" | "Lane") else panic("no caption")
+  var board = Board {}
+  for row in rows[2..] {
+    split = row.count(label => label.column < caption.column)
+    if split > 0 { board.lanes.push(row[..split]) }
+    if split < row.size { board.table.push(row[split..]) }
+  }
+
+  board
+}
+
+// Each cell has to be the product of the headings that are shown for it, in its lane's color.
+fn Attempt.expect_true_cells(self, table: [List<Label>]) {
+  for row in table[1..] {
+    expect row.size == table[0].size + 1
+    for index, cell in row[1..] {
+      expect cell.text == product_of(@puzzle.topic.value, row[0].text, table[0][index].text)
+      expect cell.style.background == tile.lane_style(Size.of(@digit_of(cell.text) - 1)).background
+    }
+  }
+}
+
+test "the board shows every element in its lane, and every product in its cell" (seed: u64) {
+  var rng = random.new(seed)
+  attempt = Attempt.near_miss(catalog.puzzles()[each(0..11)], edit rng)
+  names = attempt.puzzle.topic.elements.map(element => element.name)
+  var player = attempt.play()
+  board = player.board()
+
+  expect board.lanes.size == names.size + 1
+  for element, row in board.lanes[1..] {
+    expect row.size == 1 and row[0].text == names[element]
+    above = board.lanes[0].min_by(heading => (heading.column - row[0].column).abs())
+    expect above?.text == ["?", "1", "2", "3", "4", "5", "6"][attempt.digits[element]]
+  }
+
+  headings = board.table[0].map(label => label.text)
+  expect headings == names.sorted_by(name => (attempt.digit_of(name) == 0, attempt.digit_of(name)))
+  expect board.table[1..].map(row => row[0].text) == headings
+  attempt.expect_true_cells(board.table)
+}
+
+test "the cells that are flagged are the ones that the rejection names" (seed: u64) {
+  var rng = random.new(seed)
+  var player = Attempt.near_miss(catalog.puzzles()[each(0..11)], edit rng).play()
+  (screen, table) = (player.read_after(""), player.board().table)
+  for row in table[1..] {
+    for index, cell in row[1..] {
+      expect cell.is_flagged == screen.contains("\n! {row[0].text} · {table[0][index].text} = ")
+    }
+  }
+}
+
+test "cells stay with their headings as a table scrolls" (seed: u64) {
+  var rng = random.new(seed)
+  attempt = Attempt.near_miss(catalog.puzzles()[10], edit rng)
+  var player = attempt.play()
+  player.session.resize((72, 14))
+  for key in "wwwwwwaaaaaasdsdsdsdsdsd".chars {
+    _ = player.press("{key}")
+    table = player.board().table
+    expect table.size == 7 and table[0].size == 10
+    attempt.expect_true_cells(table)
+  }
+}
