@@ -8,11 +8,11 @@ import ./tile { Tile }
 
 const muted = Style { dim: true }
 
-pub fn show(game: Game, shows_hint: Bool) {
+pub fn show(game: Game, shows_hint: Bool, columns: Size) {
   match game.verdict {
     none => selected_element(game)
     some(:won(quotient)) => win(game, quotient)
-    some(:rejected(clash)) => rejection(game, clash)
+    some(:rejected(clash)) => rejection(game, clash, columns)
     some(:unsorted(element)) =>
       unfinished(game, "{game.puzzle.topic.name(element)} isn't in a lane")
     some(:empty_lane(lane)) => unfinished(game, "lane {lane + 1} is empty")
@@ -36,8 +36,8 @@ fn win(game: Game, quotient: Group) {
   ])
 }
 
-fn rejection(game: Game, clash: Clash) {
-  ui.styled_text([
+fn rejection(game: Game, clash: Clash, columns: Size) {
+  whole_text(columns, [
     headline("No:", :red),
     lane_tag(game, clash.first.left),
     Run { text: " times " },
@@ -45,7 +45,7 @@ fn rejection(game: Game, clash: Clash) {
     Run { text: " lands in two different lanes." },
   ])
   for product in [clash.first, clash.second] {
-    ui.styled_text([
+    whole_text(columns, [
       Run { text: "  " },
       Run { text: "!", style: tile.flag_style },
       Run { text: " " },
@@ -59,6 +59,11 @@ fn rejection(game: Game, clash: Clash) {
       Run { text: "." },
     ])
   }
+}
+
+// On a crowded screen, layout takes rows from every paragraph that wraps. This one keeps them all.
+fn whole_text(columns: Size, runs: [Run]) {
+  ui.column(height: :fixed(tui.wrap(runs, columns).size), () => ui.styled_text(runs))
 }
 
 fn unfinished(game: Game, reason: Str) {

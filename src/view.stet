@@ -34,7 +34,7 @@ const menu_columns = [
 pub fn show(edit app: App) {
   ui.column(height: :fill, padding: (1, 0), () => {
     if app.is_playing {
-      game_screen(app.games[app.current], edit app.display)
+      ui.with_size((columns, _) => game_screen(app.games[app.current], edit app.display, columns))
       game_keys(edit app)
     } else {
       menu(edit app)
@@ -73,12 +73,12 @@ fn menu_cell(game: Game, column: Size) {
   }
 }
 
-fn game_screen(game: Game, edit display: Display) {
+fn game_screen(game: Game, edit display: Display, columns: Size) {
   title_bar(game)
-  ui.with_size((columns, rows) => board(game, edit display, columns, rows))
+  ui.with_size((_, rows) => board(game, edit display, columns, rows))
 
   ui.row(() => {
-    ui.column(width: :fill, () => messages.show(game, display.shows_hint))
+    ui.column(width: :fill, () => messages.show(game, display.shows_hint, columns))
     ui.column(height: :fixed(message_rows), () => {})  // This props the row open.
   })
 

@@ -2,6 +2,7 @@
 import random
 import ./catalog
 import ./helpers { element_named, product_of, reordered, shuffled_numbers }
+import ./lesson
 import ./puzzle { Puzzle }
 import ./solver
 import ./tile
@@ -465,4 +466,23 @@ test "cells stay with their headings as a table scrolls" (seed: u64) {
     expect table.size == 7 and table[0].size == 10
     attempt.expect_true_cells(table)
   }
+}
+
+test "a rejection that fits between the title and the keys is whole, however long the hint is" {
+  text = """
+    hint: {"Think about it. ".repeat(each(1, 20, 200))}
+    *     north east  south west
+    north north east  south west
+    east  east  south west  north
+    south south west  north east
+    west  west  north east  south
+    """
+  size = each((80, 24), (80, 5), (40, 12), (40, 8), (30, 10), (20, 14))
+  var player = Player { app: App.new(lesson.puzzles(text, "")), session: ui.Session.new(size) }
+  expect player.read_after("\r1122h\r")
+    .replace("\n", " ")
+    .contains(
+      "No: lane 1 times lane 1 lands in two different lanes. "
+        + "! north · north = north in lane 1 . ! east · east = south in lane 2 ."
+    )
 }
