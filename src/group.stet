@@ -119,10 +119,65 @@ fn Table.check_associative(self) {
 
 pub fn Group.size(self) -> Size { @table.size() }
 
-pub fn Group.times(self, a: Size, b: Size) -> Size { @table.times(a, b) }
+pub fn Group.times(self, a: Size, b: Size) -> Size {
+  claim result == @product(a, b)
+
+  @table.times(a, b)
+}
 
 pub fn Group.inverse(self, a: Size) -> Size {
-  @table.find_inverse(a, @identity) else panic("every element of a group has an inverse")
+  claim result == @inverse_of(a)
+
+  inverse = @table.find_inverse(a, @identity) else panic("every element of a group has an inverse")
+  proof @cancels(a, inverse)
+  inverse
+}
+
+// These stand for `times` and `inverse` in proofs. They give an element whatever they're given.
+pub spec fn Group.product(self, a: Int, b: Int) -> Size {
+  opaque
+
+  claim result < @size()
+  claim if a == @identity and @has(b) { result == b }
+  claim if b == @identity and @has(a) { result == a }
+
+  if @has(a) and @has(b) { @table.rows[a][b] } else { @identity }
+}
+
+pub spec fn Group.inverse_of(self, a: Int) -> Size {
+  opaque
+
+  claim result < @size()
+  claim @product(a, result) == @identity and @product(result, a) == @identity
+
+  if not @has(a) { return @identity }
+
+  prove @table.has_inverse(a, @identity)
+  elements = range_list(0, @size())
+  prove every b in 0..@size() { elements[b] == b and @product(a, b) == @table.rows[a][b] }
+  elements.find_where(b => @product(a, b) == @identity and @product(b, a) == @identity)
+    else @identity
+}
+
+pub spec fn Group.has(self, element: Int) -> Bool { 0 <= element < @size() }
+
+pub proof fn Group.associates(self, a: Int, b: Int, c: Int) {
+  require @has(a) and @has(b) and @has(c)
+  claim @product(@product(a, b), c) == @product(a, @product(b, c))
+}
+
+// Multiplying by `a` and by its inverse leaves `b` alone, in either order and on either side.
+pub proof fn Group.cancels(self, a: Int, b: Int) {
+  require @has(a) and @has(b)
+  claim @product(@inverse_of(a), @product(a, b)) == b
+  claim @product(a, @product(@inverse_of(a), b)) == b
+  claim @product(@product(b, a), @inverse_of(a)) == b
+  claim @product(@product(b, @inverse_of(a)), a) == b
+
+  @associates(@inverse_of(a), a, b)
+  @associates(a, @inverse_of(a), b)
+  @associates(b, a, @inverse_of(a))
+  @associates(b, @inverse_of(a), a)
 }
 
 // A table that a group maps onto, product for product, is a group too.
