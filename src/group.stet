@@ -159,6 +159,10 @@ pub spec fn Group.inverse_of(self, a: Int) -> Size {
     else @identity
 }
 
+pub spec fn Group.conjugate(self, a: Int, by: Int) -> Size {
+  @product(@product(by, a), @inverse_of(by))
+}
+
 pub spec fn Group.has(self, element: Int) -> Bool { 0 <= element < @size() }
 
 pub proof fn Group.associates(self, a: Int, b: Int, c: Int) {

@@ -54,6 +54,13 @@ pub spec fn Sorting.is_winning(self, group: Group) -> Bool {
     and @is_consistent(group)
 }
 
+// Some sorting into this many lanes wins.
+pub spec fn can_be_won(group: Group, lane_count: Int) -> Bool {
+  any sorting: Sorting {
+    sorting.lane_count == lane_count and sorting.is_winning(group)
+  }
+}
+
 // Any two lanes multiply into a single lane, as far as the elements have been sorted.
 spec fn Sorting.is_consistent(self, group: Group) -> Bool {
   rows = group.table.rows

@@ -30,6 +30,16 @@ pub spec fn is_subgroup(group: Group, subset: [Bool]) -> Bool {
   holds(subset, group.identity) and absorbs(group, subset, subset)
 }
 
+pub spec fn has_conjugates(group: Group, subset: [Bool]) -> Bool {
+  subset.size == group.size() and every a in 0..group.size(), by in 0..group.size() {
+    if subset[a] { subset[group.conjugate(a, by)] }
+  }
+}
+
+pub spec fn is_normal(group: Group, subset: [Bool]) -> Bool {
+  is_subgroup(group, subset) and has_conjugates(group, subset)
+}
+
 // The products of `leader` and each member.
 pub spec fn coset(group: Group, leader: Int, subset: [Bool]) -> [Bool] {
   opaque
