@@ -184,6 +184,31 @@ pub proof fn Group.cancels(self, a: Int, b: Int) {
   @associates(b, @inverse_of(a), a)
 }
 
+pub proof fn Group.conjugates_twice(self, a: Int, first: Int, second: Int) {
+  require @has(a) and @has(first) and @has(second)
+  claim @conjugate(@conjugate(a, first), second) == @conjugate(a, @product(second, first))
+
+  // Multiplied by `both`, each side gives `both` times `a`.
+  (once, both) = (@conjugate(a, first), @product(second, first))
+  twice = @conjugate(once, second)
+  @cancels(first, @product(first, a))
+  @cancels(second, @product(second, once))
+  @associates(twice, second, first)
+  @associates(second, once, first)
+  @associates(second, first, a)
+  @cancels(both, twice)
+}
+
+pub proof fn Group.conjugates_product(self, a: Int, b: Int, by: Int) {
+  require @has(a) and @has(b) and @has(by)
+  claim @conjugate(@product(a, b), by) == @product(@conjugate(a, by), @conjugate(b, by))
+
+  @associates(@conjugate(a, by), @product(by, b), @inverse_of(by))
+  @associates(@conjugate(a, by), by, b)
+  @cancels(by, @product(by, a))
+  @associates(by, a, b)
+}
+
 // A table that a group maps onto, product for product, is a group too.
 pub proof fn Group.image_is_group(self, image: [Size], other: Table) {
   require image.size == @size() and every a in 0..@size() { image[a] < other.size() }

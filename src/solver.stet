@@ -1,5 +1,6 @@
 // Finds a winning sorting. The lanes of one are always the cosets of a normal subgroup, so this
 // searches for a normal subgroup that's the size of one lane.
+import ./conjugacy
 import ./group { Group }
 import ./sorting { Sorting }
 
@@ -9,7 +10,7 @@ type Subgroup = List<Bool>
 pub fn solve(group: Group, lane_count: Size) -> Sorting? {
   if lane_count == 0 or group.size() % lane_count != 0 { return none }
 
-  var search = Search { classes: conjugacy_classes(group), size: group.size() / lane_count }
+  var search = Search { classes: conjugacy.classes(group), size: group.size() / lane_count }
   trivial = List.filled_by(group.size(), element => element == group.identity)
   sort_into_cosets(group, try search.extend(group, trivial), lane_count)
 }
@@ -30,24 +31,6 @@ fn Search.extend(edit self, group: Group, normal: Subgroup) -> Subgroup? {
   }
 
   none
-}
-
-fn conjugacy_classes(group: Group) -> List<List<Size>> {
-  inverses = List.filled_by(group.size(), element => group.inverse(element))
-  var classes = List<List<Size>>(), is_seen = List.filled(group.size(), false)
-  for element in 0..group.size() {
-    if is_seen[element] { continue }
-
-    var class = List<Size>()
-    for other, inverse in inverses {
-      conjugate = group.times(group.times(other, element), inverse)
-      if not replace(edit is_seen[conjugate], true) { class.push(conjugate) }
-    }
-
-    classes.push(class)
-  }
-
-  classes
 }
 
 // Returns the smallest normal subgroup that holds both `normal` and `class`.
