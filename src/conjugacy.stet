@@ -1,6 +1,6 @@
 // Splits a group into its conjugacy classes, of which every normal subgroup is a union.
 import ./group { Group }
-import ./subgroup { Subset, has_conjugates }
+import ./subgroup { Subset, has_conjugates, holds, is_normal, is_within }
 
 // `class` has the conjugates of `element`, and nothing else.
 spec fn is_class_of(group: Group, class: [Size], element: Int) -> Bool {
@@ -77,6 +77,174 @@ fn mark_class(group: Group, inverses: [Size], element: Size, edit is_seen: Subse
   }
 
   class
+}
+
+// Returns the smallest normal subgroup that holds both `normal` and `class`.
+pub fn with_class(group: Group, normal: Subset, class: [Size]) -> Subset {
+  proved require is_normal(group, normal) and is_class(group, class)
+  claim is_normal(group, result) and is_within(normal, result) and result[class[0]]
+  claim every other: Subset {
+    if is_normal(group, other) and is_within(normal, other) and other[class[0]] {
+      is_within(result, other)
+    }
+  }
+
+  larger = multiply_out(group, normal, class)
+  proof closure_is_normal(group, normal, class, larger)
+  prove larger[group.product(group.identity, class[0])]
+  prove every other: Subset {
+    if is_normal(group, other) and other[class[0]] { is_closed_under(group, other, class) }
+  } by {
+    all_or_none(group, class, other)
+  }
+
+  larger
+}
+
+spec fn has_products(group: Group, subset: [Bool], element: Int, factors: [Size]) -> Bool {
+  every factor in factors { holds(subset, group.product(element, factor)) }
+}
+
+spec fn is_closed_under(group: Group, subset: [Bool], factors: [Size]) -> Bool {
+  every a in 0..subset.size {
+    if subset[a] { has_products(group, subset, a, factors) }
+  }
+}
+
+// `reached` has all of `start`, and nothing that multiplying by `factors` doesn't force in.
+spec fn is_reached(group: Group, start: [Bool], factors: [Size], reached: [Bool]) -> Bool {
+  is_within(start, reached) and every other: Subset {
+    if is_within(start, other) and is_closed_under(group, other, factors) {
+      is_within(reached, other)
+    }
+  }
+}
+
+spec fn is_closure(group: Group, start: [Bool], factors: [Size], closure: [Bool]) -> Bool {
+  is_reached(group, start, factors, closure) and is_closed_under(group, closure, factors)
+}
+
+fn multiply_out(group: Group, start: Subset, factors: [Size]) -> Subset {
+  proved require start.size == group.size() and every factor in factors { factor < group.size() }
+  claim is_closure(group, start, factors, result)
+
+  var reached = copy start, waiting = List<Size>()
+  for element, is_member in start {
+    invariant every a in waiting { holds(start, a) }
+    invariant every a in 0..element {
+      if start[a] { waiting.has(a) }
+    }
+
+    if is_member { waiting.push(element) }
+  }
+
+  while waiting.pop() is some(element) {
+    decreases waiting.size + reached.count(is_member => not is_member)
+    invariant is_reached(group, start, factors, reached)
+      and every a in waiting { holds(reached, a) }
+    invariant every a in 0..reached.size {
+      if reached[a] { waiting.has(a) or has_products(group, reached, a, factors) }
+    }
+
+    spec work = waiting.size + reached.count(is_member => not is_member)
+    for at, factor in factors {
+      invariant waiting.size + reached.count(is_member => not is_member) == work
+      invariant is_reached(group, start, factors, reached)
+        and every a in waiting { holds(reached, a) }
+      invariant holds(reached, element) and has_products(group, reached, element, factors[..at])
+      invariant every a in 0..reached.size {
+        if reached[a] and a != element {
+          waiting.has(a) or has_products(group, reached, a, factors)
+        }
+      }
+
+      product = group.times(element, factor)
+      if not replace(edit reached[product], true) { waiting.push(product) }
+    }
+  }
+
+  reached
+}
+
+proof fn closure_is_normal(group: Group, normal: [Bool], class: [Size], closure: [Bool]) {
+  require is_normal(group, normal) and is_class(group, class)
+  require is_closure(group, normal, class, closure)
+  claim is_normal(group, closure)
+
+  prove every a in 0..group.size(), by in 0..group.size() {
+    if closure[a] { closure[group.conjugate(a, by)] }
+  } by {
+    closure_has_conjugate(group, normal, class, closure, a, by)
+  }
+
+  // For b in `normal`, b·a is in the closure, and a·b is a conjugate of that.
+  prove every a in 0..group.size(), b in 0..group.size() {
+    if closure[a] and normal[b] { closure[group.product(a, b)] }
+  } by {
+    closure_has_product(group, normal, class, closure, b, a)
+    group.associates(a, b, a)
+    group.cancels(a, group.product(a, b))
+    prove group.product(a, b) == group.conjugate(group.product(b, a), a)
+  }
+
+  prove every a in 0..group.size(), b in 0..group.size() {
+    if closure[a] and closure[b] { closure[group.product(a, b)] }
+  } by {
+    closure_has_product(group, normal, class, closure, a, b)
+  }
+}
+
+// This lemma and the next collect the elements that their claim is true of. Those are closed under
+// the class, so they take in the whole closure.
+proof fn closure_has_conjugate(
+  group: Group,
+  normal: [Bool],
+  class: [Size],
+  closure: [Bool],
+  a: Int,
+  by: Int,
+) {
+  require has_conjugates(group, normal) and is_class(group, class)
+  require is_closure(group, normal, class, closure) and holds(closure, a) and group.has(by)
+  claim closure[group.conjugate(a, by)]
+
+  good: Subset = range_list(0, group.size()).map(b => holds(closure, group.conjugate(b, by)))
+  prove every b in 0..group.size(), factor in class {
+    if good[b] { good[group.product(b, factor)] }
+  } by {
+    group.conjugates_product(b, factor, by)
+    class_has_conjugate(group, class, factor, by)
+  }
+
+  prove is_within(normal, good) and is_closed_under(group, good, class)
+  prove is_within(closure, good) and good[a]
+}
+
+proof fn closure_has_product(
+  group: Group,
+  normal: [Bool],
+  class: [Size],
+  closure: [Bool],
+  left: Int,
+  right: Int,
+) {
+  require normal.size == group.size() and is_class(group, class)
+  require is_closure(group, normal, class, closure) and group.has(left) and holds(closure, right)
+  require every b in 0..group.size() {
+    if normal[b] { closure[group.product(left, b)] }
+  }
+
+  claim closure[group.product(left, right)]
+
+  good: Subset = range_list(0, group.size()).map(b => holds(closure, group.product(left, b)))
+  prove every b in 0..group.size(), factor in class {
+    if good[b] { good[group.product(b, factor)] }
+  } by {
+    group.associates(left, b, factor)
+  }
+
+  prove is_within(normal, good) and is_closed_under(group, good, class)
+  prove is_within(closure, good) and good[right]
 }
 
 proof fn conjugates_stay_together(group: Group, subset: [Bool], a: Int, by: Int) {
