@@ -1,7 +1,184 @@
-// Why winning sortings and normal subgroups come to the same thing. Nothing here runs.
+// A normal subgroup's cosets are a winning sorting, and every winning sorting is of that kind.
 import ./group { Group }
 import ./sorting { Sorting }
-import ./subgroup { Subset, coset, is_normal, size_of }
+import ./subgroup { Subset, coset, holds, is_normal, is_subgroup, size_of }
+
+pub fn sort(group: Group, normal: Subset, lane_count: Size) -> Sorting {
+  proved require is_normal(group, normal) and lane_count * size_of(normal) == group.size()
+  claim result.lane_count == lane_count and result.is_winning(group)
+  claim never panics
+
+  var sorting = Sorting.new(group.size(), lane_count), lane: Size = 0
+  for leader in 0..group.size() {
+    invariant sorting.lane_count == lane_count and has_cosets(group, normal, sorting.lanes, lane)
+    invariant every a in 0..leader { sorting.lanes[a] is not none }
+
+    if sorting.lanes[leader] is not none { continue }
+
+    spec before = sorting.lanes
+    proof lane_is_left(group, normal, before, lane, lane_count, leader)
+    fill_lane(edit sorting, group, normal, leader, lane)
+    proof one_more_coset(group, normal, before, sorting.lanes, leader, lane)
+    lane += 1
+  }
+
+  proof cosets_win(group, normal, sorting, lane)
+  sorting
+}
+
+fn fill_lane(edit sorting: Sorting, group: Group, normal: Subset, leader: Size, lane: Size) {
+  proved require sorting.lanes.size == group.size() and normal.size == group.size()
+  proved require group.has(leader) and lane < sorting.lane_count
+  claim sorting.lane_count == old sorting.lane_count
+  claim is_moved(coset(group, leader, normal), lane, old sorting.lanes, sorting.lanes)
+
+  for element, is_member in normal {
+    invariant sorting.lanes.size == group.size() and sorting.lane_count == old sorting.lane_count
+    invariant every a in 0..group.size() {
+      member = group.product(group.inverse_of(leader), a)
+      sorting.lanes[a]
+        == if member < element and normal[member] { some(lane) } else { (old sorting.lanes)[a] }
+    }
+
+    prove every a in 0..group.size() {
+      (a == group.product(leader, element))
+        == (group.product(group.inverse_of(leader), a) == element)
+    } by {
+      group.cancels(leader, a)
+      group.cancels(leader, element)
+    }
+
+    if is_member { sorting.place(group.times(leader, element), lane) }
+  }
+}
+
+spec fn is_moved(moved: [Bool], lane: Size, before: [Size?], after: [Size?]) -> Bool {
+  before.size == moved.size and after.size == moved.size and every a in 0..moved.size {
+    after[a] == if moved[a] { some(lane) } else { before[a] }
+  }
+}
+
+// Each of the first `count` lanes holds one coset, and the other elements are unsorted.
+spec fn has_cosets(group: Group, normal: [Bool], lanes: [Size?], count: Size) -> Bool {
+  lanes.size == group.size()
+    and size_of(sorted(lanes)) == count * size_of(normal)
+    and every lane in 0..count { lanes.has(some(lane)) }
+    and every place in lanes {
+      if place is some(lane) { lane < count }
+    }
+    and every a in 0..lanes.size, b in 0..lanes.size {
+      if lanes[a] is not none { (lanes[a] == lanes[b]) == coset(group, a, normal)[b] }
+    }
+}
+
+spec fn sorted(lanes: [Size?]) -> [Bool] { lanes.map(place => place is not none) }
+
+proof fn lane_is_left(
+  group: Group,
+  normal: [Bool],
+  lanes: [Size?],
+  count: Size,
+  lane_count: Size,
+  unsorted: Size,
+) {
+  require has_cosets(group, normal, lanes, count) and lane_count * size_of(normal) == group.size()
+  require group.has(unsorted) and lanes[unsorted] is none
+  claim count < lane_count
+
+  prove not sorted(lanes)[unsorted]
+  prove size_of(sorted(lanes)) < group.size()
+}
+
+proof fn one_more_coset(
+  group: Group,
+  normal: [Bool],
+  before: [Size?],
+  after: [Size?],
+  leader: Size,
+  lane: Size,
+) {
+  require is_subgroup(group, normal) and has_cosets(group, normal, before, lane)
+  require group.has(leader) and before[leader] is none and lane < group.size()
+  require is_moved(coset(group, leader, normal), lane, before, after)
+  claim has_cosets(group, normal, after, lane + 1) and after[leader] is not none
+
+  added = coset(group, leader, normal)
+  prove added[leader]
+  prove every a in 0..group.size() {
+    if added[a] { coset(group, a, normal) == added and before[a] is none }
+  } by {
+    any_member_leads(group, normal, leader, a)
+  }
+
+  subgroup.sizes_add(sorted(after), sorted(before), added)
+}
+
+proof fn any_member_leads(group: Group, normal: [Bool], leader: Int, member: Int) {
+  require is_subgroup(group, normal) and group.has(leader)
+  require holds(coset(group, leader, normal), member)
+  claim coset(group, member, normal) == coset(group, leader, normal)
+
+  (first, second) = (coset(group, leader, normal), coset(group, member, normal))
+  prove every a in 0..group.size() {
+    if second[a] { first[a] }
+  } by {
+    group.cancels(member, a)
+    subgroup.stays_in_coset(
+      group,
+      normal,
+      leader,
+      member,
+      group.product(group.inverse_of(member), a),
+    )
+  }
+
+  subgroup.coset_has_same_size(group, leader, normal)
+  subgroup.coset_has_same_size(group, member, normal)
+  subgroup.part_is_smaller(second, first)
+}
+
+proof fn cosets_win(group: Group, normal: [Bool], sorting: Sorting, count: Size) {
+  require is_normal(group, normal) and sorting.lane_count * size_of(normal) == group.size()
+  require has_cosets(group, normal, sorting.lanes, count)
+  require every place in sorting.lanes { place is not none }
+  claim sorting.is_winning(group)
+
+  (lanes, rows, n) = (sorting.lanes, group.table.rows, group.size())
+  prove size_of(sorted(lanes)) == n
+  prove count == sorting.lane_count
+  prove every a in 0..n, b in 0..n, c in 0..n, d in 0..n {
+    if lanes[a] == lanes[c] and lanes[b] == lanes[d] { lanes[rows[a][b]] == lanes[rows[c][d]] }
+  } by {
+    cosets_multiply(group, normal, a, b, c, d)
+    prove group.product(a, b) == rows[a][b] and group.product(c, d) == rows[c][d]
+  }
+}
+
+proof fn cosets_multiply(group: Group, normal: [Bool], a: Int, b: Int, c: Int, d: Int) {
+  require is_normal(group, normal) and group.has(a) and group.has(b)
+  require holds(coset(group, a, normal), c) and holds(coset(group, b, normal), d)
+  claim coset(group, group.product(a, b), normal)[group.product(c, d)]
+
+  // With c = a·m and d = b·n, c·d is a·b times a conjugate of m, and then times n.
+  (m, n) = (group.product(group.inverse_of(a), c), group.product(group.inverse_of(b), d))
+  (start, moved) = (group.product(a, b), group.conjugate(m, group.inverse_of(b)))
+  prove group.product(b, moved) == group.product(m, b) by {
+    group.cancels(group.inverse_of(b), b)
+    group.cancels(b, m)
+    group.associates(b, group.product(group.inverse_of(b), m), b)
+  }
+
+  prove group.product(start, moved) == group.product(c, b) by {
+    group.associates(a, b, moved)
+    group.associates(a, m, b)
+    group.cancels(a, c)
+  }
+
+  group.associates(c, b, n)
+  group.cancels(b, d)
+  subgroup.stays_in_coset(group, normal, start, start, moved)
+  subgroup.stays_in_coset(group, normal, start, group.product(c, b), n)
+}
 
 pub spec fn lane_of(sorting: Sorting, element: Int) -> Subset {
   opaque

@@ -126,6 +126,7 @@ pub fn Group.times(self, a: Size, b: Size) -> Size {
 }
 
 pub fn Group.inverse(self, a: Size) -> Size {
+  require a < @size()
   claim result == @inverse_of(a)
 
   inverse = @table.find_inverse(a, @identity) else panic("every element of a group has an inverse")

@@ -1,6 +1,6 @@
 // A group, and the number of lanes to sort it into.
 import ./solver
-import ./sorting { Sorting }
+import ./sorting { Sorting, can_be_won }
 import ./topic { Topic }
 
 pub type Puzzle {
@@ -12,14 +12,10 @@ pub type Puzzle {
   // **Every puzzle can be won.**
   claim @solution.lane_count == @lane_count and @solution.is_winning(@topic.group)
 
-// Returns none if no winning sorting is found.
 pub fn Puzzle.new(topic: Frozen<Topic>, lane_count: Size, hint: Str) -> Puzzle? {
+  claim (result is not none) == can_be_won(topic.group, lane_count)
   claim if result is some(puzzle) { puzzle.topic == topic and puzzle.lane_count == lane_count }
 
   solution = try solver.solve(topic.group, lane_count)
-  if solution.lane_count != lane_count or solution.judge(topic.group) is not :won(_) {
-    panic("the cosets of a normal subgroup always win")
-  }
-
   Puzzle { topic, lane_count, hint, solution }
 }

@@ -9,6 +9,8 @@ import ./subgroup { Subset, holds, is_normal, is_within, size_of }
 pub fn solve(group: Group, lane_count: Size) -> Sorting? {
   // **The search misses nothing.** An instructor is told on its word that no sorting can win.
   claim if result is none { not can_be_won(group, lane_count) }
+  claim if result is some(found) { found.lane_count == lane_count and found.is_winning(group) }
+  claim never panics except ["deep recursion"]
   claim terminates
 
   proof win_needs_goal(group, lane_count)
@@ -16,7 +18,7 @@ pub fn solve(group: Group, lane_count: Size) -> Sorting? {
 
   var search = Search { classes: conjugacy.classes(group), size: group.size() / lane_count }
   trivial = List.filled_by(group.size(), element => element == group.identity)
-  sort_into_cosets(group, try search.extend(group, trivial), lane_count)
+  cosets.sort(group, try search.extend(group, trivial), lane_count)
 }
 
 type Search { classes: List<List<Size>>, size: Size, dead_ends: Set<Subset> = Set() }
@@ -84,20 +86,6 @@ spec fn are_ruled_out(
       }
     }
   }
-}
-
-fn sort_into_cosets(group: Group, normal: Subset, lane_count: Size) -> Sorting {
-  var sorting = Sorting.new(group.size(), lane_count), lane: Size = 0
-  for leader in 0..group.size() {
-    if sorting.lanes[leader] is not none { continue }
-    for element, is_member in normal {
-      if is_member { sorting.place(group.times(leader, element), lane) }
-    }
-
-    lane += 1
-  }
-
-  sorting
 }
 
 proof fn win_needs_goal(group: Group, lane_count: Size) {
