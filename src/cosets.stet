@@ -1,6 +1,6 @@
 // A normal subgroup's cosets are a winning sorting, and every winning sorting is of that kind.
 import ./group { Group }
-import ./sorting { Sorting }
+import ./sorting { Sorting, can_be_won }
 import ./subgroup { Subset, coset, holds, is_normal, is_subgroup, size_of }
 
 pub fn sort(group: Group, normal: Subset, lane_count: Size) -> Sorting {
@@ -235,6 +235,24 @@ pub proof fn lanes_share_equally(group: Group, sorting: Sorting) {
 
   count_first_lanes(group, sorting, sorting.lane_count)
   prove every a in 0..group.size() { first_lanes(sorting, sorting.lane_count)[a] }
+}
+
+pub proof fn fewest_and_most_lanes(group: Group) {
+  claim can_be_won(group, 1) and can_be_won(group, group.size())
+  claim every count: Size {
+    if can_be_won(group, count) { 1 <= count <= group.size() }
+  }
+
+  whole = List.filled(group.size(), true)
+  trivial = List.filled_by(group.size(), element => element == group.identity)
+  prove trivial == List.filled(group.size(), false).with_item_at(group.identity, true)
+  prove sort(group, whole, 1).is_winning(group)
+  prove sort(group, trivial, group.size()).is_winning(group)
+  prove every win: Sorting {
+    if win.is_winning(group) { 1 <= win.lane_count <= group.size() }
+  } by {
+    lanes_share_equally(group, win)
+  }
 }
 
 spec fn first_lanes(sorting: Sorting, count: Int) -> [Bool] {

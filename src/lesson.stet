@@ -1,11 +1,28 @@
 // Turns an instructor's file into puzzles, or says why it can't be played.
+import ./cosets
 import ./group { Flaw, Group }
 import ./puzzle { Puzzle }
-import ./table_file { Refusal, TableFile }
+import ./sorting { can_be_won }
+import ./table_file { Refusal, Settings, TableFile }
 import ./topic { Element, Topic }
 
 pub fn puzzles(text: Str, default_title: Str) -> List<Puzzle> {
-  file = table_file.parse(text)
+  from_file(table_file.parse(text), default_title)
+}
+
+fn from_file(file: TableFile, default_title: Str) -> List<Puzzle> {
+  // **No good file is refused,** and no bad one is played.
+  claim succeeds
+    == any group: Group { group.table == file.table and can_pose(group, file.settings) }
+
+  // The table that's played is the instructor's own, under the instructor's names.
+  claim if succeeds {
+    every puzzle in result {
+      puzzle.topic.group.table == file.table
+        and every element, name in file.names { puzzle.topic.elements[element].name == name }
+    }
+  }
+
   group = Group.check(file.table) catch flaw {
     fail Refusal { reason: "this isn't a group: {explain(file, flaw)}" }
   }
@@ -16,10 +33,44 @@ pub fn puzzles(text: Str, default_title: Str) -> List<Puzzle> {
     elements: file.names.map(name => Element { name }),
   })
 
-  hint = file.settings.hint
-  lane_counts = file.settings.lane_counts else return most_interesting(every_puzzle(topic, hint))
+  from_settings(topic, file.settings)
+}
+
+spec fn can_pose(group: Group, settings: Settings) -> Bool {
+  if settings.lane_counts is some(counts) {
+    every count in counts { can_be_won(group, count) }
+  }
+}
+
+spec fn offers(puzzles: [Puzzle], lane_count: Int) -> Bool {
+  any puzzle in puzzles { puzzle.lane_count == lane_count }
+}
+
+fn from_settings(topic: Frozen<Topic>, settings: Settings) -> List<Puzzle> {
+  claim succeeds == can_pose(topic.group, settings)
+  claim if succeeds {
+    result.size > 0 and every puzzle in result { puzzle.topic == topic }
+  }
+
+  claim if succeeds and settings.lane_counts is some(counts) {
+    result.map(puzzle => puzzle.lane_count) == counts
+  }
+
+  claim if succeeds and settings.lane_counts is none {
+    every count in 2..topic.group.size() { offers(result, count) == can_be_won(topic.group, count) }
+  }
+
+  hint = settings.hint
+  lane_counts = settings.lane_counts else return most_interesting(every_puzzle(topic, hint))
   var posed = List<Puzzle>()
-  for lane_count in lane_counts {
+  for at, lane_count in lane_counts {
+    invariant posed.size == at
+    invariant every index, puzzle in posed {
+      puzzle.topic == topic and puzzle.lane_count == lane_counts[index]
+    }
+
+    invariant every index in 0..at { can_be_won(topic.group, lane_counts[index]) }
+
     posed.push(pose(topic, lane_count, hint) else fail unwinnable(topic, lane_count))
   }
 
@@ -47,10 +98,23 @@ fn pose(topic: Frozen<Topic>, lane_count: Size, hint: Text?) -> Puzzle? {
   Puzzle.new(topic, lane_count, hint else general)
 }
 
-// The first puzzle has one lane, and the last has a lane for each element.
 fn every_puzzle(topic: Frozen<Topic>, hint: Text?) -> List<Puzzle> {
+  claim every count: Size { offers(result, count) == can_be_won(topic.group, count) }
+  claim every puzzle in result { puzzle.topic == topic }
+
+  // The first puzzle has one lane, and the last has a lane for each element.
+  claim result.first()?.lane_count == 1 and result.last()?.lane_count == topic.group.size()
+
+  proof cosets.fewest_and_most_lanes(topic.group)
   var posed = List<Puzzle>()
   for lane_count in 1..=topic.group.size() {
+    invariant every count: Size {
+      offers(posed, count) == (count < lane_count and can_be_won(topic.group, count))
+    }
+
+    invariant every puzzle in posed { puzzle.topic == topic }
+    invariant if lane_count == 1 { posed.is_empty() } else { posed.first()?.lane_count == 1 }
+
     if pose(topic, lane_count, hint) is some(puzzle) { posed.push(puzzle) }
   }
 

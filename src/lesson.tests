@@ -44,3 +44,53 @@ test "a table that isn't a group is refused with the reason" {
   expect refusal("* e a b\ne e a b\na a e a\nb b a e")
     == "this isn't a group: (a·a)·b = b, but a·(a·b) = e"
 }
+
+// The shuffles of three cards. The identity is listed last, and the rows are in another order.
+const shuffles = """
+  *   bac bca cba cab acb abc
+  abc bac bca cba cab acb abc
+  acb cab cba bca bac abc acb
+  bac abc acb cab cba bca bac
+  bca cba cab acb abc bac bca
+  cab acb abc bac bca cba cab
+  cba bca bac abc acb cab cba
+  """
+
+test "a group that doesn't commute gets the right puzzles, wherever its identity is" {
+  expect lane_counts(shuffles) == [2]
+  expect puzzles(shuffles, "")[0].hint.contains("the one with abc multiplies")
+  expect refusal("lanes: 3\n{shuffles}")
+    == "no sorting into 3 lanes can win. These numbers of lanes can: 1, 2, 6"
+}
+
+test "whichever cell has a typo, the reason that's given is true of the file" {
+  var cells = shuffles.lines().map(line => line.words().map(word => "{word}"))
+  names = copy cells[0][1..]
+  (row, column, typo) = (each(1..=6), each(1..=6), each(names))
+  if cells[row][column] == typo { return }
+
+  cells[row][column] = typo
+  var times = Map<(Text, Text), Text>()
+  for line in cells[1..] {
+    for index, name in names { times[(line[0], name)] = line[index + 1] }
+  }
+
+  reason = refusal(cells.map(line => line.join(" ")).join("\n")).trim_prefix("this isn't a group: ")
+  named = reason.replace("·", " ").words().map(word => "{word.trim_chars(ascii_set("(),"))}")
+  match named.filter(word => names.has(word)) {
+    [] => {
+      expect reason.starts_with("no element is an identity")
+      expect cells[row][0] == "abc" or cells[0][column] == "abc"
+    }
+    [a, _] => {
+      expect reason == "{a} has no inverse, which would give abc from both sides"
+      expect not names.any(b => times[(a, b)] == "abc" and times[(b, a)] == "abc")
+    }
+    [a, b, c, ..] => {
+      (left_first, right_first) = (times[(times[(a, b)], c)], times[(a, times[(b, c)])])
+      expect reason == "({a}·{b})·{c} = {left_first}, but {a}·({b}·{c}) = {right_first}"
+      expect left_first != right_first
+    }
+    else => panic("an unknown reason: {reason}")
+  }
+}

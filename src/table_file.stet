@@ -3,7 +3,9 @@ import unicode
 import extra/tui
 import ./group { Table }
 
-pub data Settings { title: Text? = none, hint: Text? = none, lane_counts: List<Size>? = none }
+pub type LaneCounts = List<Size> where it.size > 0
+
+pub data Settings { title: Text? = none, hint: Text? = none, lane_counts: LaneCounts? = none }
 
 pub data TableFile { settings: Settings, names: List<Text>, table: Table }
   where names.size == table.size()
@@ -58,7 +60,7 @@ fn read_settings(lines: [Line]) -> Settings {
   settings
 }
 
-fn read_lane_counts(line: Line, value: Str) -> List<Size> {
+fn read_lane_counts(line: Line, value: Str) -> LaneCounts {
   var counts = List<Size>()
   for word in unicode.words(value) {
     if word.to_int() is some(number) and Size.of(number) is some(count) and count >= 1 {
@@ -68,7 +70,7 @@ fn read_lane_counts(line: Line, value: Str) -> List<Size> {
     }
   }
 
-  counts
+  LaneCounts.of(counts) else fail line.refusal("lanes is blank")
 }
 
 // Gives each element's position by its name. The heading's first word is just the table's corner.
