@@ -15,7 +15,17 @@ pub type Game {
   // **A verdict is never stale.** It's true of the sorting as it stands.
   claim if @verdict is some(verdict) { @sorting.deserves(@puzzle.topic.group, verdict) }
 
-pub fn Game.new(puzzle: Puzzle) -> Game { Game { puzzle, sorting: nothing_sorted(puzzle) } }
+  // **Only a win marks a puzzle as solved,** and nothing takes the mark away.
+  claim every method {
+    @puzzle == old @puzzle and @was_solved == (old @was_solved or @is_won())
+  }
+  claim if @verdict is some(:won(_)) { @was_solved }
+
+pub fn Game.new(puzzle: Puzzle) -> Game {
+  claim result.puzzle == puzzle and not result.was_solved
+
+  Game { puzzle, sorting: nothing_sorted(puzzle) }
+}
 
 fn nothing_sorted(puzzle: Puzzle) -> Sorting {
   Sorting.new(puzzle.topic.group.size(), puzzle.lane_count)
@@ -30,6 +40,7 @@ pub fn Game.select_previous(edit self) {
 // Moves the selected element to a lane, or back among the unsorted ones.
 pub fn Game.move_to(edit self, place: Size?) {
   require if place is some(lane) { lane < @puzzle.lane_count }
+  claim @sorting.lanes == (old @sorting.lanes).with_item_at(old @selected, place)
 
   if @sorting.lanes[@selected] == place { return }
   @verdict = none
@@ -59,7 +70,7 @@ pub fn Game.check(edit self) {
   claim @was_solved == (old @was_solved or @is_won())
 
   @verdict = @sorting.judge(@puzzle.topic.group)
-  if @is_won() { @was_solved = true }
+  if @verdict is some(:won(_)) { @was_solved = true }
 }
 
 pub fn Game.is_won(self) -> Bool { @verdict is some(:won(_)) }

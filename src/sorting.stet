@@ -31,6 +31,9 @@ pub fn Sorting.members(self, place: Size?) -> List<Size> {
 
 // Lists every element, a lane at a time, with the unsorted ones last.
 pub fn Sorting.in_lane_order(self) -> List<Size> {
+  // Regrouping the table neither loses a row nor repeats one.
+  claim result.size == @lanes.size and every element in 0..@lanes.size { result.has(element) }
+
   elements = List.filled_by(@lanes.size, element => Size(element))
   elements.sorted_by(element => @lanes[element] else @lane_count)
 }

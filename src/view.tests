@@ -486,3 +486,68 @@ test "a rejection that fits between the title and the keys is whole, however lon
         + "! north · north = north in lane 1 . ! east · east = south in lane 2 ."
     )
 }
+
+table Keystroke | keys: Str {
+  previous      | up
+  next          | down
+  slide_left    | left
+  slide_right   | right
+  unsort        | "0"
+  first_lane    | "1"
+  second_lane   | "2"
+  no_such_lane  | "3"
+  alternate     | "1212"
+  check         | "\r"
+  clear         | "x"
+  look_around   | "hn sd"
+}
+
+// The first puzzle, from README.md's list of keys. A digit of 0 is an unsorted element.
+data PlainGame {
+  digits: [Size; 4] = [0; 4],
+  selected: Size = 0,
+  is_checked: Bool = false,
+  was_solved: Bool = false,
+}
+
+fn PlainGame.is_won(self) -> Bool { @is_checked and @digits is [1, 2, 1, 2] | [2, 1, 2, 1] }
+
+fn PlainGame.move_to(edit self, digit: Size) {
+  if replace(edit @digits[@selected], digit) != digit { @is_checked = false }
+}
+
+fn PlainGame.press(edit self, stroke: Keystroke) {
+  match stroke {
+    :previous => @selected = (@selected + 3) % 4
+    :next => @selected = (@selected + 1) % 4
+    :slide_left => @move_to(max(@digits[@selected] - 1, 0))
+    :slide_right => @move_to(min(@digits[@selected] + 1, 2))
+    :unsort | :first_lane | :second_lane | :alternate => for key in stroke.keys.bytes {
+      @move_to(Size(key - '0'))
+      @selected = (@selected + 1) % 4
+    }
+    :check => @is_checked = true
+    :clear => self = PlainGame { was_solved: @was_solved }
+    :no_such_lane | :look_around => {}
+  }
+
+  if @is_won() { @was_solved = true }
+}
+
+test "any keys do what they do in a plain version of the game" (strokes: List<Keystroke>) {
+  var player = Player.new(), plain = PlainGame {}
+  _ = player.press("\r")
+  for stroke in strokes {
+    if stroke is :check and plain.is_won() { continue }  // That would leave this puzzle.
+
+    plain.press(stroke)
+    screen = player.read_after(stroke.keys)
+    expect player.game().sorting.lanes == plain.digits.map(digit => Size.of(digit - 1))
+    expect player.game().selected == plain.selected
+    expect screen.contains("Solved!") == plain.is_won()
+    expect ["Solved!", "No:", "Not finished:"].any(word => screen.contains(word))
+      == plain.is_checked
+  }
+
+  expect player.read_after(escape).count("✓ solved") == Int(plain.was_solved)
+}
