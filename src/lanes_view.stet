@@ -23,7 +23,9 @@ fn column_of(game: Game, element: Size) -> Size {
 }
 
 fn column_width(game: Game, room: Size) -> Size {
-  narrowest = max(tile.name_width(game.puzzle.topic.value), "{game.puzzle.lane_count}".size)
+  // Past the ninth lane, the headings need a space between them, or they'd read as 101112.
+  heading_width = if game.puzzle.lane_count <= 9 { 1 } else { "{game.puzzle.lane_count} ".size }
+  narrowest = max(tile.name_width(game.puzzle.topic.value), heading_width)
   ((room - pointer_width) / column_count(game)).clamp(narrowest, max(narrowest + 2, 5))
 }
 

@@ -6,6 +6,7 @@ import ./lesson
 import ./puzzle { Puzzle }
 import ./solver
 import ./tile
+import ./topic { Element, Topic }
 
 const up = "\x1b[A"
 const down = "\x1b[B"
@@ -550,4 +551,79 @@ test "any keys do what they do in a plain version of the game" (strokes: List<Ke
   }
 
   expect player.read_after(escape).count("✓ solved") == Int(plain.was_solved)
+}
+
+test "twelve lanes can be filled and won, each with its own color" {
+  clock = catalog.puzzles()[5].topic
+  puzzle = Puzzle.new(clock, 12, "") else panic("it can't be posed")
+  var player = Player { app: App.new([puzzle]), session: ui.Session.new((120, 24)) }
+  _ = player.press("\r123456789{right.repeat(10)}{down}{right.repeat(11)}{down}{right.repeat(12)}")
+  cells = copy player.board().table[1][1..]
+  expect cells.size == 12
+  for cell in cells {
+    expect cells.count(other => other.style.background == cell.style.background) == 1
+  }
+
+  expect player.read_after("\r").contains("Solved!")
+}
+
+test "lane numbers aren't cut short where they're wider than the names" {
+  clock = catalog.puzzles()[5].topic.value
+  topic = Topic {
+    ..clock,
+    elements: "abcdefghijkl".char_list().map(char => Element { name: "{char}" }),
+  }
+
+  puzzle = Puzzle.new(Frozen.of(topic), 12, "") else panic("it can't be posed")
+  var player = Player { app: App.new([puzzle]), session: ui.Session.new((76, 24)) }
+  _ = player.press("\r")
+  for lane in 1..=12 { _ = player.press("{right.repeat(lane)}{down}") }
+
+  _ = player.press("{up}{each("n", "\r\r")}{"d".repeat(12)}")
+  board = player.board()
+  for row in [board.lanes[0], board.table[0], board.table[1]] {
+    expect row.last_items(3).map(label => label.text) == ["10", "11", "12"]
+  }
+}
+
+test "a lane's number has its color, in both tables and in the messages" (seed: u64) {
+  var rng = random.new(seed)
+  attempt = Attempt.winning(catalog.puzzles()[10], edit rng)
+  var player = attempt.play()
+  names = player.board().table
+  _ = player.press("n")
+  numbers = player.board().table
+  expect numbers.map(row => row.map(label => label.text))
+    == names.map(row => row.map(label => "{attempt.digit_of(label.text)}"))
+
+  runs = player.press("\r").runs().flat_map(row => row)
+  cells = (numbers[1..] + player.board().table[1..]).flat_map(row => row[1..])
+  for lane in 0..6 {
+    color = tile.lane_color(lane)
+    expect cells.all(cell => (cell.text == "{lane + 1}") == (cell.style.background == color))
+    expect runs.all(run => run.text != " lane {lane + 1} " or run.style.background == color)
+  }
+
+  expect runs.any(run => run.text.starts_with(" lane "))
+}
+
+test "what's said to be missing needn't be the selected element, or the last lane" {
+  expect screen_after("\r1012\r").contains("but r isn't in a lane.")
+  expect screen_after("\r2222\r").contains("but lane 1 is empty.")
+}
+
+test "a rejection shows long names whole, though they look alike in the table" {
+  turns = catalog.puzzles()[0].topic.value
+  elements = turns.elements.map(element => Element { name: "turn_of_a_square_{element.name}" })
+  puzzle = Puzzle.new(Frozen.of(Topic { ..turns, elements }), 2, "") else panic("it can't be posed")
+  var player = Attempt { puzzle, digits: [1, 1, 2, 2] }.play()
+  expect player.read_after("")
+    .replace("\n", " ")
+    .contains("! turn_of_a_square_r · turn_of_a_square_r = turn_of_a_square_r² in lane 2")
+}
+
+test "a second win collapses from the start, like the first" {
+  var player = Player.new()
+  expect player.read_after("\r1212\r\rx1212\r").contains("Row · column")
+  expect player.wait().contains("Lane · lane")
 }
