@@ -11,11 +11,14 @@ pub data Corner { row: Size = 0, column: Size = 0 }
 
 const max_cell_height = 3
 
+// A cell's flag goes in the gap to its right, so the last cell needs that gap too.
+const flag_width = 1
+
 // Picks the largest cells with which `count` rows and columns fit in `room`, or else the smallest
 // that hold a label.
 pub fn Scale.fit(room: (Size, Size), count: Size, gaps: Size, label_width: Size) -> Scale {
   (columns, rows) = room
-  widest = (columns - count) / (count + 1)
+  widest = (columns - flag_width - count) / (count + 1)
   tallest = (rows - 1 - gaps) / count
   height = min(tallest, widest / 2).clamp(1, max_cell_height)
   width = widest.clamp(label_width, max(label_width + 2, 2 * height + 1))
@@ -23,7 +26,7 @@ pub fn Scale.fit(room: (Size, Size), count: Size, gaps: Size, label_width: Size)
 }
 
 pub fn least_width(count: Size, label_width: Size) -> Size {
-  label_width + count * (label_width + 1)
+  label_width + count * (label_width + 1) + flag_width
 }
 
 // Moves the corner, but no further than it takes to bring the table's edge into view.
@@ -39,7 +42,7 @@ pub fn Scale.last_corner(self, room: (Size, Size), count: Size) -> Corner {
   (columns, rows) = room
   Corner {
     row: count - ((rows - 1) / @height).clamp(1, count),
-    column: count - ((columns - @heading_width) / (@width + 1)).clamp(1, count),
+    column: count - ((columns - flag_width - @heading_width) / (@width + 1)).clamp(1, count),
   }
 }
 
@@ -90,7 +93,7 @@ fn draw_row(
     left = scale.heading_width + 1 + (column - first) * (scale.width + 1)
 
     // Half of a name could be read as another element's.
-    if left + scale.width > frame.columns and column > first { return }
+    if left + scale.width + flag_width > frame.columns and column > first { return }
 
     width = if ends_lane(headings, column) { scale.width } else { scale.width + 1 }
     shown = cell(column)

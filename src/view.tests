@@ -627,3 +627,23 @@ test "a second win collapses from the start, like the first" {
   expect player.read_after("\r1212\r\rx1212\r").contains("Row · column")
   expect player.wait().contains("Lane · lane")
 }
+
+test "a rejection scrolls to cells that are far from the diagonal" (seed: u64) {
+  var rng = random.new(seed)
+  attempt = Attempt.near_miss(catalog.puzzles()[10], edit rng)
+  var player = attempt.play()
+
+  // This shows five rows and columns, and no lane has more than five elements.
+  player.session.resize((54, 14))
+  expect player.read_after("").count("!") == 4 or not attempt.has_clash()
+}
+
+test "a cell in the last column keeps its flag, on a screen of any width" {
+  var rng = random.new(32)  // This attempt clashes in the table's last cell.
+  var player = Attempt.near_miss(catalog.puzzles()[10], edit rng).play()
+  expect player.board().table[0][11].text == "r⁵f"
+
+  player.session.resize((each(40..=100), 24))
+  screen = player.read_after("")
+  expect screen.contains("! r²f · r⁵f = r³") and screen.count("!") == 4
+}
