@@ -34,8 +34,6 @@ pub fn classes(group: Group) -> List<List<Size>> {
   inverses = List.filled_by(group.size(), element => group.inverse(element))
   var found = List<List<Size>>(), is_seen = List.filled(group.size(), false)
   for element in 0..group.size() {
-    invariant has_conjugates(group, is_seen)
-    invariant every class in found { is_class(group, class) }
     invariant every a in 0..group.size() {
       if a < element or is_seen[a] { is_covered(found, a) }
     }
@@ -66,12 +64,10 @@ fn mark_class(group: Group, inverses: [Size], element: Size, edit is_seen: Subse
 
     conjugate = group.times(group.times(other, element), inverse)
     proof conjugates_stay_together(group, old is_seen, element, other)
-    prove conjugate == group.conjugate(element, other)
     if not replace(edit is_seen[conjugate], true) { class.push(conjugate) }
   }
 
   prove group.conjugate(element, group.identity) == element
-  prove is_class_of(group, class, element)
   prove every member in class, by in 0..group.size() { class.has(group.conjugate(member, by)) } by {
     class_has_conjugate(group, class, member, by)
   }
@@ -184,7 +180,6 @@ proof fn closure_is_normal(group: Group, normal: [Bool], class: [Size], closure:
     closure_has_product(group, normal, class, closure, b, a)
     group.associates(a, b, a)
     group.cancels(a, group.product(a, b))
-    prove group.product(a, b) == group.conjugate(group.product(b, a), a)
   }
 
   prove every a in 0..group.size(), b in 0..group.size() {

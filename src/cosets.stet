@@ -11,7 +11,6 @@ pub fn sort(group: Group, normal: Subset, lane_count: Size) -> Sorting {
   var sorting = Sorting.new(group.size(), lane_count), lane: Size = 0
   for leader in 0..group.size() {
     invariant sorting.lane_count == lane_count and has_cosets(group, normal, sorting.lanes, lane)
-    invariant every a in 0..leader { sorting.lanes[a] is not none }
 
     if sorting.lanes[leader] is not none { continue }
 
@@ -33,7 +32,6 @@ fn fill_lane(edit sorting: Sorting, group: Group, normal: Subset, leader: Size, 
   claim is_moved(coset(group, leader, normal), lane, old sorting.lanes, sorting.lanes)
 
   for element, is_member in normal {
-    invariant sorting.lanes.size == group.size() and sorting.lane_count == old sorting.lane_count
     invariant every a in 0..group.size() {
       member = group.product(group.inverse_of(leader), a)
       sorting.lanes[a]
@@ -45,7 +43,6 @@ fn fill_lane(edit sorting: Sorting, group: Group, normal: Subset, leader: Size, 
         == (group.product(group.inverse_of(leader), a) == element)
     } by {
       group.cancels(leader, a)
-      group.cancels(leader, element)
     }
 
     if is_member { sorting.place(group.times(leader, element), lane) }
@@ -84,9 +81,6 @@ proof fn lane_is_left(
   require has_cosets(group, normal, lanes, count) and lane_count * size_of(normal) == group.size()
   require group.has(unsorted) and lanes[unsorted] is none
   claim count < lane_count
-
-  prove not sorted(lanes)[unsorted]
-  prove size_of(sorted(lanes)) < group.size()
 }
 
 proof fn one_more_coset(
@@ -122,7 +116,6 @@ proof fn any_member_leads(group: Group, normal: [Bool], leader: Int, member: Int
   prove every a in 0..group.size() {
     if second[a] { first[a] }
   } by {
-    group.cancels(member, a)
     subgroup.stays_in_coset(
       group,
       normal,
@@ -132,9 +125,12 @@ proof fn any_member_leads(group: Group, normal: [Bool], leader: Int, member: Int
     )
   }
 
-  subgroup.coset_has_same_size(group, leader, normal)
-  subgroup.coset_has_same_size(group, member, normal)
-  subgroup.part_is_smaller(second, first)
+  // One coset lies within the other and is as large, so they're the same.
+  prove second == first by {
+    subgroup.coset_has_same_size(group, leader, normal)
+    subgroup.coset_has_same_size(group, member, normal)
+    subgroup.part_is_smaller(second, first)
+  }
 }
 
 proof fn cosets_win(group: Group, normal: [Bool], sorting: Sorting, count: Size) {
@@ -145,12 +141,10 @@ proof fn cosets_win(group: Group, normal: [Bool], sorting: Sorting, count: Size)
 
   (lanes, rows, n) = (sorting.lanes, group.table.rows, group.size())
   prove size_of(sorted(lanes)) == n
-  prove count == sorting.lane_count
   prove every a in 0..n, b in 0..n, c in 0..n, d in 0..n {
     if lanes[a] == lanes[c] and lanes[b] == lanes[d] { lanes[rows[a][b]] == lanes[rows[c][d]] }
   } by {
     cosets_multiply(group, normal, a, b, c, d)
-    prove group.product(a, b) == rows[a][b] and group.product(c, d) == rows[c][d]
   }
 }
 
@@ -170,7 +164,6 @@ proof fn cosets_multiply(group: Group, normal: [Bool], a: Int, b: Int, c: Int, d
 
   prove group.product(start, moved) == group.product(c, b) by {
     group.associates(a, b, moved)
-    group.associates(a, m, b)
     group.cancels(a, c)
   }
 
@@ -223,7 +216,6 @@ pub proof fn lane_is_coset(group: Group, sorting: Sorting, leader: Int) {
   prove every a in 0..group.size() {
     lane_of(sorting, leader)[a] == coset(group, leader, lane_of(sorting, group.identity))[a]
   } by {
-    group.cancels(leader, a)
     lanes_multiply(group, sorting, inverse, a, inverse, leader)
     lanes_multiply(group, sorting, leader, group.product(inverse, a), leader, group.identity)
   }
@@ -234,7 +226,6 @@ pub proof fn lanes_share_equally(group: Group, sorting: Sorting) {
   claim sorting.lane_count * size_of(lane_of(sorting, group.identity)) == group.size()
 
   count_first_lanes(group, sorting, sorting.lane_count)
-  prove every a in 0..group.size() { first_lanes(sorting, sorting.lane_count)[a] }
 }
 
 pub proof fn fewest_and_most_lanes(group: Group) {
@@ -264,7 +255,6 @@ proof fn count_first_lanes(group: Group, sorting: Sorting, count: Size) {
   claim size_of(first_lanes(sorting, count)) == count * size_of(lane_of(sorting, group.identity))
   decreases count
 
-  count_range(first_lanes(sorting, count), is_member => is_member)
   if count > 0 {
     last = Size(count - 1)
     prove sorting.lanes.has(some(last))

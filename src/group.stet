@@ -180,9 +180,6 @@ pub proof fn Group.cancels(self, a: Int, b: Int) {
   claim @product(@product(b, @inverse_of(a)), a) == b
 
   @associates(@inverse_of(a), a, b)
-  @associates(a, @inverse_of(a), b)
-  @associates(b, a, @inverse_of(a))
-  @associates(b, @inverse_of(a), a)
 }
 
 pub proof fn Group.conjugates_twice(self, a: Int, first: Int, second: Int) {
@@ -194,9 +191,7 @@ pub proof fn Group.conjugates_twice(self, a: Int, first: Int, second: Int) {
   twice = @conjugate(once, second)
   @cancels(first, @product(first, a))
   @cancels(second, @product(second, once))
-  @associates(twice, second, first)
   @associates(second, once, first)
-  @associates(second, first, a)
   @cancels(both, twice)
 }
 
@@ -204,10 +199,7 @@ pub proof fn Group.conjugates_product(self, a: Int, b: Int, by: Int) {
   require @has(a) and @has(b) and @has(by)
   claim @conjugate(@product(a, b), by) == @product(@conjugate(a, by), @conjugate(b, by))
 
-  @associates(@conjugate(a, by), @product(by, b), @inverse_of(by))
   @associates(@conjugate(a, by), by, b)
-  @cancels(by, @product(by, a))
-  @associates(by, a, b)
 }
 
 // A table that a group maps onto, product for product, is a group too.

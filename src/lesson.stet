@@ -63,14 +63,7 @@ fn from_settings(topic: Frozen<Topic>, settings: Settings) -> List<Puzzle> {
   hint = settings.hint
   lane_counts = settings.lane_counts else return most_interesting(every_puzzle(topic, hint))
   var posed = List<Puzzle>()
-  for at, lane_count in lane_counts {
-    invariant posed.size == at
-    invariant every index, puzzle in posed {
-      puzzle.topic == topic and puzzle.lane_count == lane_counts[index]
-    }
-
-    invariant every index in 0..at { can_be_won(topic.group, lane_counts[index]) }
-
+  for lane_count in lane_counts {
     posed.push(pose(topic, lane_count, hint) else fail unwinnable(topic, lane_count))
   }
 
@@ -112,7 +105,6 @@ fn every_puzzle(topic: Frozen<Topic>, hint: Text?) -> List<Puzzle> {
       offers(posed, count) == (count < lane_count and can_be_won(topic.group, count))
     }
 
-    invariant every puzzle in posed { puzzle.topic == topic }
     invariant if lane_count == 1 { posed.is_empty() } else { posed.first()?.lane_count == 1 }
 
     if pose(topic, lane_count, hint) is some(puzzle) { posed.push(puzzle) }

@@ -56,13 +56,12 @@ fn Search.extend(edit self, group: Group, normal: Subset) -> Subset? {
   if @size % size != 0 or @dead_ends.has(normal) { return none }
 
   for index in 0..@classes.size {
-    invariant @is_sound(group) and @classes == old @classes and @size == old @size
+    // A goal has to add some class, so if this rules them all out, `normal` is a dead end.
     invariant are_ruled_out(group, @size, normal, @classes, index)
 
     if normal[@classes[index][0]] { continue }
 
     larger = with_class(group, normal, @classes[index])
-    proof subgroup.part_is_smaller(normal, larger)
     if @extend(group, larger) is some(found) { return found }
   }
 
@@ -111,7 +110,6 @@ proof fn size_has_to_divide(group: Group, size: Int, normal: [Bool]) {
   require is_normal(group, normal)
   claim size_of(normal) > 0 and (size % size_of(normal) == 0 or is_dead_end(group, size, normal))
 
-  subgroup.lagrange(group, normal, normal)
   prove every goal: Subset {
     if is_goal(group, size, goal) and is_within(normal, goal) { size % size_of(normal) == 0 }
   } by {
@@ -131,9 +129,6 @@ proof fn no_class_is_left(group: Group, size: Int, normal: [Bool], classes: [Lis
       every member in class { goal[member] == normal[member] }
     } by {
       conjugacy.all_or_none(group, class, goal)
-      conjugacy.all_or_none(group, class, normal)
     }
-
-    prove every a in 0..group.size() { conjugacy.is_covered(classes, a) and goal[a] == normal[a] }
   }
 }

@@ -65,11 +65,6 @@ pub proof fn sizes_add(whole: [Bool], first: [Bool], second: [Bool]) {
 pub proof fn part_is_smaller(inner: [Bool], outer: [Bool]) {
   require is_within(inner, outer)
   claim size_of(inner) < size_of(outer) or inner == outer
-
-  rest = range_list(0, outer.size).map(a => holds(outer, a) and not holds(inner, a))
-  sizes_add(outer, inner, rest)
-  count_range(rest, is_member => is_member)
-  prove every a in 0..outer.size { rest[a] or inner[a] == outer[a] }
 }
 
 pub proof fn coset_has_same_size(group: Group, leader: Int, subset: [Bool]) {
@@ -91,9 +86,6 @@ pub proof fn coset_has_same_size(group: Group, leader: Int, subset: [Bool]) {
     }
 
     prove coset(group, leader, rest) == moved.with_item_at(product, false)
-  } else {
-    count_range(subset, is_member => is_member)
-    count_range(moved, is_member => is_member)
   }
 }
 
@@ -103,21 +95,8 @@ pub proof fn has_inverses(group: Group, subgroup: [Bool], member: Int) {
   claim subgroup[group.inverse_of(member)]
 
   moved = coset(group, member, subgroup)
-  coset_is_absorbed(group, subgroup, subgroup, member)
   coset_has_same_size(group, member, subgroup)
   part_is_smaller(moved, subgroup)
-  prove moved[group.identity]
-}
-
-proof fn coset_is_absorbed(group: Group, subset: [Bool], factors: [Bool], leader: Int) {
-  require absorbs(group, subset, factors) and holds(subset, leader)
-  claim is_within(coset(group, leader, factors), subset)
-
-  prove every a in 0..group.size() {
-    if coset(group, leader, factors)[a] { subset[a] }
-  } by {
-    group.cancels(leader, a)
-  }
 }
 
 // Lagrange's theorem, for any union of a subgroup's cosets. It takes away one coset at a time.
@@ -127,11 +106,9 @@ pub proof fn lagrange(group: Group, subgroup: [Bool], union: [Bool]) {
   decreases size_of(union)
 
   count_range(subgroup, is_member => is_member)
-  count_range(union, is_member => is_member)
   if union.find(true) is some(leader) {
     taken = coset(group, leader, subgroup)
     rest = range_list(0, union.size).map(a => holds(union, a) and not holds(taken, a))
-    coset_is_absorbed(group, union, subgroup, leader)
     coset_has_same_size(group, leader, subgroup)
     sizes_add(union, taken, rest)
     prove every a in 0..group.size(), b in 0..group.size() {
@@ -141,7 +118,6 @@ pub proof fn lagrange(group: Group, subgroup: [Bool], union: [Bool]) {
     }
 
     lagrange(group, subgroup, rest)
-    next_multiple(size_of(rest), size_of(subgroup))
   }
 }
 
@@ -153,11 +129,5 @@ pub proof fn stays_in_coset(group: Group, subgroup: [Bool], leader: Int, a: Int,
     == coset(group, leader, subgroup)[a]
 
   has_inverses(group, subgroup, member)
-  group.associates(group.inverse_of(leader), a, member)
   group.cancels(member, group.product(group.inverse_of(leader), a))
-}
-
-proof fn next_multiple(multiple: Int, step: Int) {
-  require multiple >= 0 and step > 0 and multiple % step == 0
-  claim (multiple + step) % step == 0
 }
