@@ -18,6 +18,8 @@
 5. **I only ever play on a group.** An instructor's table that isn't a group is refused with a true
    reason, and no group is said not to be one.
 6. **Every puzzle that I'm given can be won.**
+7. **If I'm told that a number of lanes can't be won, it can't.** The numbers that I'm offered in its
+   place are all those that can.
 
 ## Other rules
 - A sorting is only judged at Enter. Moving any element takes the verdict away, even a win.

@@ -54,10 +54,23 @@ For every table and every sorting:
 - A game's verdict is true of its sorting as it stands, and never left over from an earlier one.
 - A table passes the group check exactly when it's a group, the flaw that's found in any other is
   real, and only groups can be played.
+- Only a win marks a puzzle as solved, and no move takes the mark away.
+- In a win, the identity's lane is a normal subgroup, and the lanes are its cosets.
+- Every puzzle can be won. The search for a solution finds one whenever there is one, and always
+  ends. It can't crash, unless it runs out of stack or memory.
+- Once a file has been read, it's accepted exactly when its table is a group and each number of lanes
+  that it lists can be won. Its puzzles have that table, those names and those numbers of lanes. If it
+  lists none, they include every number that can be won, above 1 and below the group's size.
 
-**Checked at run time:** every puzzle can be won. A solution is searched for, and has to pass the
-judge before the puzzle is offered.
+The proofs start after a file's text has been read into a table, and stop at the verdicts and tables
+that are handed to the screen. They don't say how long anything takes.
 
-**Only tested:** that the search finds a solution whenever there is one; reading a file into a table,
-and the wording of refusals; the keys; that the screen shows the tables and verdicts faithfully; and
-that the built-in groups match their names and pictures.
+**Checked at run time:** that each built-in table is a group, and that its number of lanes can be won.
+
+**Only tested:**
+- That the screen is faithful. Tests read the lanes, both tables, the colors, the flags and the messages
+  back from it, and compare them with what was typed, with the elements and the lanes shuffled.
+- The keys, against a plain version of the game.
+- Reading a file into a table, and the wording of refusals.
+- That the built-in groups match their names and pictures.
+- That large tables, of up to 720 elements, are checked within a minute.
