@@ -647,3 +647,9 @@ test "a cell in the last column keeps its flag, on a screen of any width" {
   screen = player.read_after("")
   expect screen.contains("! r²f · r⁵f = r³") and screen.count("!") == 4
 }
+
+test "the keys give way to a rejection's second product" {
+  var player = Player.new((20, 10))
+  screen = player.read_after("{down.repeat(10)}\r12312345646\r").replace("\n", " ")
+  expect screen.contains("! r · f = rf in lane 5 . ! r · r³f = r⁴f in lane 6 .")
+}
