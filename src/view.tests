@@ -653,3 +653,21 @@ test "the keys give way to a rejection's second product" {
   screen = player.read_after("{down.repeat(10)}\r12312345646\r").replace("\n", " ")
   expect screen.contains("! r · f = rf in lane 5 . ! r · r³f = r⁴f in lane 6 .")
 }
+
+test "a rejection is whole on every screen with room for it and one row of keys" (seed: u64) {
+  var rng = random.new(seed)
+  attempt = Attempt.near_miss(catalog.puzzles()[rng.below(11)], edit rng)
+  if not attempt.has_clash() { return }
+
+  // A tall screen shows how many rows the rejection takes at this width.
+  var player = attempt.play()
+  columns = rng.between(8, 80)
+  player.session.resize((columns, 100))
+  tall = player.read_after("")
+  rejection = "No:{tall.cut_text("No:").1 else panic("it wasn't rejected")}".cut_last('.').0
+
+  for key_rows in 1..=8 {
+    player.session.resize((columns, 1 + rejection.lines().size + key_rows))
+    for _ in 0..2 { expect player.read_after("h").contains(rejection) }
+  }
+}
