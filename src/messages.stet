@@ -3,7 +3,7 @@ import extra/term_ui as ui
 import extra/tui { Run, Style }
 import ./game { Game }
 import ./group { Group }
-import ./sorting { Clash }
+import ./sorting { Clash, Product }
 import ./tile { Tile }
 
 const muted = Style { dim: true }
@@ -12,7 +12,7 @@ pub fn show(game: Game, shows_hint: Bool, columns: Size) {
   match game.verdict {
     none => selected_element(game)
     some(:won(quotient)) => win(game, quotient)
-    some(:rejected(clash)) => rejection(game, clash, columns)
+    some(:rejected(clash)) => for line in rejection(game, clash) { whole_text(columns, line) }
     some(:unsorted(element)) =>
       unfinished(game, "{game.puzzle.topic.name(element)} isn't in a lane")
     some(:empty_lane(lane)) => unfinished(game, "lane {lane + 1} is empty")
@@ -36,29 +36,37 @@ fn win(game: Game, quotient: Group) {
   ])
 }
 
-fn rejection(game: Game, clash: Clash, columns: Size) {
-  whole_text(columns, [
+// How many rows the rest of the screen has to leave for a rejection.
+pub fn rejection_rows(game: Game, columns: Size) -> Int {
+  some(:rejected(clash)) = game.verdict else return 0
+  rejection(game, clash).sum(line => tui.wrap(line, columns).size)
+}
+
+fn rejection(game: Game, clash: Clash) -> List<List<Run>> {
+  summary: List<Run> = [
     headline("No:", :red),
     lane_tag(game, clash.first.left),
     Run { text: " times " },
     lane_tag(game, clash.first.right),
     Run { text: " lands in two different lanes." },
-  ])
-  for product in [clash.first, clash.second] {
-    whole_text(columns, [
-      Run { text: "  " },
-      Run { text: "!", style: tile.flag_style },
-      Run { text: " " },
-      name_tag(game, product.left),
-      Run { text: " · " },
-      name_tag(game, product.right),
-      Run { text: " = " },
-      name_tag(game, product.answer),
-      Run { text: " in " },
-      lane_tag(game, product.answer),
-      Run { text: "." },
-    ])
-  }
+  ]
+  [summary, product_line(game, clash.first), product_line(game, clash.second)]
+}
+
+fn product_line(game: Game, product: Product) -> List<Run> {
+  [
+    Run { text: "  " },
+    Run { text: "!", style: tile.flag_style },
+    Run { text: " " },
+    name_tag(game, product.left),
+    Run { text: " · " },
+    name_tag(game, product.right),
+    Run { text: " = " },
+    name_tag(game, product.answer),
+    Run { text: " in " },
+    lane_tag(game, product.answer),
+    Run { text: "." },
+  ]
 }
 
 // On a crowded screen, layout takes rows from every paragraph that wraps. This one keeps them all.

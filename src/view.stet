@@ -13,6 +13,7 @@ const muted = Style { dim: true }
 // Messages get at least this many rows, so that the table doesn't jump when they change.
 const message_rows = 4
 
+const title_rows = 1
 const board_gap = 2
 const collapse_beat = 100ms
 
@@ -34,7 +35,10 @@ const menu_columns = [
 pub fn show(edit app: App) {
   ui.column(height: :fill, padding: (1, 0), () => {
     if app.is_playing {
-      ui.with_size((columns, _) => game_screen(app.games[app.current], edit app.display, columns))
+      ui.with_size((columns, rows) => {
+        game_screen(app.games[app.current], edit app.display, columns, rows)
+      })
+
       game_keys(edit app)
     } else {
       menu(edit app)
@@ -73,16 +77,21 @@ fn menu_cell(game: Game, column: Size) {
   }
 }
 
-fn game_screen(game: Game, edit display: Display, columns: Size) {
+fn game_screen(game: Game, edit display: Display, columns: Size, rows: Size) {
   title_bar(game)
-  ui.with_size((_, rows) => board(game, edit display, columns, rows))
+  ui.with_size((_, board_rows) => board(game, edit display, columns, board_rows))
 
+  // The keys and the hint share the rows that a rejection leaves. The keys always get one.
+  spare_rows = rows - title_rows - messages.rejection_rows(game, columns)
+  shows_hint = display.shows_hint and spare_rows > 1
+  key_rows = max(spare_rows - Int(shows_hint), 1)
   ui.row(() => {
-    ui.column(width: :fill, () => messages.show(game, display.shows_hint, columns))
+    ui.column(width: :fill, () => messages.show(game, shows_hint, columns))
     ui.column(height: :fixed(message_rows), () => {})  // This props the row open.
   })
 
-  game_key_list(game)
+  ui.column(height: :at_most(key_rows), () => game_key_list(game))
+
   if game.is_won() {
     if display.is_animating() and ui.every("collapse", collapse_beat) { display.animate() }
     if ui.is_pressed(:char(' ')) { display.reverse_collapse() }

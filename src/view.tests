@@ -664,7 +664,8 @@ test "a rejection is whole on every screen with room for it and one row of keys"
   columns = rng.between(8, 80)
   player.session.resize((columns, 100))
   tall = player.read_after("")
-  rejection = "No:{tall.cut_text("No:").1 else panic("it wasn't rejected")}".cut_last('.').0
+  start = tall.find_bytes("No:") else panic("it wasn't rejected")
+  rejection = "{tall[start..].cut_last('.').0}."
 
   for key_rows in 1..=8 {
     player.session.resize((columns, 1 + rejection.lines().size + key_rows))
