@@ -28,7 +28,8 @@
 - A simple group with no `lanes` setting gets one puzzle, with a lane for each element.
 - A file's rows may come in any order, and its identity needn't be first. Names are compared exactly,
   and can't be invisible, hold control characters or begin with #.
-- There's no limit on a group's size. Colors repeat after the twelfth lane, and a name that's wider
-  than 14 columns is cut short in the lanes and the table, but not in a rejection.
+- There's no limit on a group's size. Colors repeat after the twelfth lane, or after the sixth on a
+  terminal with 16 colors.
+- A name that's wider than 14 columns is cut short in the lanes and the table, but not in a rejection.
 - On a crowded screen, the hint is cut short before a rejection is. A rejection is whole whenever it
   fits between the title and one row of keys.
