@@ -61,3 +61,12 @@ test "no damage makes it panic" (at: u8, damage: Text) {
   _ = refusal("{text[..cut]}{damage}{text[cut..]}")
   _ = refusal("{text[..cut]}{damage}")
 }
+
+test "a name can't be another name with a zero-width space after it" {
+  expect refusal("* a a\u{200b}\na a a\u{200b}\na\u{200b} a\u{200b} a")
+    == "line 1: a\u{200b} heads two columns"
+}
+
+test "a name can't be a blank that takes up room" {
+  expect refusal("* \u{3164}\n\u{3164} \u{3164}") == "line 1: \u{3164} can't be an element's name"
+}
