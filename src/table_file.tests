@@ -1,3 +1,5 @@
+import arrays
+
 const pair = "* e a\ne e a\na a e\n"
 
 fn refusal(text: Str) -> Text {
@@ -69,4 +71,32 @@ test "a name can't be another name with a zero-width space after it" {
 
 test "a name can't be a blank that takes up room" {
   expect refusal("* \u{3164}\n\u{3164} \u{3164}") == "line 1: \u{3164} can't be an element's name"
+}
+
+// Parts of names, and what a reader sees of each.
+table Piece          | text: Str  | seen: Str {
+  small              | "e"        | "e"
+  capital            | "E"        | "E"
+  digit              | "2"        | "2"
+  superscript        | "²"        | "²"
+  barred             | "e\u{305}" | "e bar"
+  composed           | "\u{e9}"   | "e acute"
+  decomposed         | "e\u{301}" | "e acute"
+  zero_width_space   | "\u{200b}" | ""
+  joiner             | "\u{200d}" | ""
+  soft_hyphen        | "\u{ad}"   | ""
+  variation_selector | "\u{fe0f}" | ""
+  hangul_filler      | "\u{3164}" | ""
+  blank_braille      | "\u{2800}" | ""
+}
+
+test "two names are accepted exactly when both show, and differently" (names: [[Piece; 2]; 2]) {
+  [a, b] = arrays.map(names, pieces => "{pieces[0].text}{pieces[1].text}")
+  seen = names.map(pieces => "{pieces[0].seen}{pieces[1].seen}")
+  is_accepted = refusal("* {a} {b}\n{a} {a} {b}\n{b} {b} {a}") == "accepted"
+  expect is_accepted == (not seen.has("") and seen[0] != seen[1])
+}
+
+test "an accent with no letter before it isn't drawn, so it doesn't make a new name" {
+  expect refusal("* a \u{301}a") == "line 1: \u{301}a heads two columns"
 }
