@@ -27,7 +27,8 @@
 - Enter during a collapse skips to its end. After the last puzzle, it goes back to the list.
 - A simple group with no `lanes` setting gets one puzzle, with a lane for each element.
 - A file's rows may come in any order, and its identity needn't be first. Names are compared exactly,
-  and can't be invisible, hold control characters or begin with #.
+  and can't be invisible, hold control characters or begin with #. Two names can't differ only in
+  invisible characters, or in how an accent was typed.
 - There's no limit on a group's size. Colors repeat after the twelfth lane, or after the sixth on a
   terminal with 16 colors.
 - A name that's wider than 14 columns is cut short in the lanes and the table, but not in a rejection.

@@ -3,6 +3,8 @@ import unicode
 import extra/tui
 import ./group { Table }
 
+const blank_braille = '\u{2800}'
+
 pub type LaneCounts = List<Size> where it.size > 0
 
 pub data Settings { title: Text? = none, hint: Text? = none, lane_counts: LaneCounts? = none }
@@ -79,10 +81,12 @@ fn read_heading(line: Line) -> Map<Text, Size> {
     fail line.refusal("expected a corner such as *, and then the elements")
   }
 
-  var elements = Map<Text, Size>()
+  var elements = Map<Text, Size>(), seen = Set<Text>()
   for position, name in line.rest {
     if not is_name(name) { fail line.refusal("{name} can't be an element's name") }
-    if elements.has(name) { fail line.refusal("{name} heads two columns") }
+    shown = appearance(name)
+    if seen.has(shown) { fail line.refusal("{name} heads two columns") }
+    seen.add(shown)
     elements[name] = position
   }
 
@@ -91,9 +95,19 @@ fn read_heading(line: Line) -> Map<Text, Size> {
 
 // A name has to be visible, and its row mustn't look like a comment.
 fn is_name(word: Str) -> Bool {
-  tui.display_width(word) > 0
+  not appearance(word).is_empty()
     and not word.starts_with("#")
     and not word.char_list().any(char => char.is_unsafe_to_print())
+}
+
+// What's left of a name on the screen. An accent looks the same however it was typed, and isn't
+// drawn if there's nothing before it.
+fn appearance(name: Str) -> Text {
+  visible = unicode
+    .split_where(name, char => unicode.is_default_ignorable(char) or char == blank_braille)
+    .join("")
+  (_, drawn) = unicode.split_prefix_where(visible, char => tui.display_width("{char}") == 0)
+  unicode.nfc(drawn)
 }
 
 fn read_rows(lines: [Line], elements: Map<Text, Size>) -> Table {
