@@ -672,3 +672,23 @@ test "a rejection is whole on every screen with room for it and one row of keys"
     for _ in 0..2 { expect player.read_after("h").contains(rejection) }
   }
 }
+
+// Opens a built-in puzzle, with other names for its elements.
+fn with_names(number: Size, names: [Text], size: (Int, Int)) -> Player {
+  listed = catalog.puzzles()[number]
+  topic = Topic { ..listed.topic.value, elements: names.map(name => Element { name }) }
+  puzzle = Puzzle.new(Frozen.of(topic), listed.lane_count, "") else panic("it can't be posed")
+  var player = Player { app: App.new([puzzle]), session: ui.Session.new(size) }
+  _ = player.press("\r")
+  player
+}
+
+test "a product isn't cut down to another element's name" {
+  var player = with_names(0, ["stay", "turn", "turn_twice", "turn_back"], (36, 24))
+  expect not player.read_after("").contains("turn_twice turn\n")
+}
+
+test "a caption that's cut short says so" {
+  var player = Player.new((30, 16))
+  expect player.read_after("{down.repeat(10)}\r").contains("Lanes arr… ")
+}
