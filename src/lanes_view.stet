@@ -43,9 +43,9 @@ pub fn draw(edit frame: Frame, game: Game) {
   first_column = first_shown(column_count(game), shown_columns, column_of(game, game.selected))
 
   is_partial = shown_columns < column_count(game) or frame.rows - heading_rows < element_count
-  frame.put(pointer_width, 0, if is_partial { "Lanes   arrows show more" } else { "Lanes" }, Style {
-    dim: true,
-  })
+  caption = if is_partial { "Lanes   arrows show more" } else { "Lanes" }
+  caption_room = max(frame.columns - pointer_width, 0)
+  frame.put(pointer_width, 0, tui.truncate(caption, caption_room), Style { dim: true })
 
   selected_row = heading_rows + game.selected - first_element
   frame.put(0, selected_row, "> {"─".repeat(frame.columns)}", Style { bold: true })

@@ -78,7 +78,7 @@ pub fn draw(edit frame: Frame, game: Game, display: Display) {
     draw_elements(edit inner, game, display, layout.scale, corner)
   }
 
-  frame.put(0, 0, caption(game, display, layout), Style { dim: true })
+  frame.put(0, 0, tui.truncate(caption(game, display, layout), frame.columns), Style { dim: true })
   frame.put_frame(0, caption_rows, inner)
 }
 
@@ -87,7 +87,9 @@ fn caption(game: Game, display: Display, layout: Layout) -> Text {
   if shown_quotient(game, display) is not none { return "Lane · lane{scrolling}" }
 
   labels = if display.shows_lane_numbers { "names" } else { "lanes" }
-  "Row · column{scrolling}   n shows {labels}"
+  short = "Row · column{scrolling}"
+  long = "{short}   n shows {labels}"
+  if tui.display_width(long) <= layout.room.0 { long } else { short }
 }
 
 fn draw_lanes(edit frame: Frame, quotient: Group, scale: Scale, corner: Corner) {

@@ -57,11 +57,13 @@ fn Tile.style(self) -> Style {
 }
 
 pub fn Tile.draw(self, edit frame: Frame, area: Area) {
-  label = tui.truncate(@text, min(area.width, max_name_width))
-  indent = (area.width - tui.display_width(label)) / 2
+  // The frame's edge would cut a name with no ellipsis, and leave what could be another element's.
+  width = (frame.columns - area.left).clamp(0, area.width)
+  label = tui.truncate(@text, min(width, max_name_width))
+  indent = (width - tui.display_width(label)) / 2
   for row in 0..area.height {
     style = Style { ..@style(), underline: area.is_ruled and row == area.height - 1 }
-    frame.put(area.left, area.top + row, " ".repeat(area.width), style)
+    frame.put(area.left, area.top + row, " ".repeat(width), style)
     if row == (area.height - 1) / 2 { frame.put(area.left + indent, area.top + row, label, style) }
   }
 }

@@ -696,9 +696,9 @@ test "a caption that's cut short says so" {
 test "at any width, each word on the board is whole or ends in an ellipsis" {
   names: List<Text> = ["e", "quarter", "half_a_turn", "three_quarters"]
   captions = "Lanes arrows show more Row · column w a s d scroll n shows lanes ? 1 2"
-  var player = with_names(0, names, (each(3..=100), 60))
+  var player = with_names(0, names, (each(3..=100), 100))
   for keys in ["", "0120", "d", "sd"] {
-    // The messages and the keys are further down.
+    // The messages and the keys are further down, even when they wrap a letter at a time.
     for row in player.press(keys).runs()[1..20] {
       for word in labels_in(row).map(label => label.text) {
         expect names.has(word) or captions.words().has(word) or word.ends_with("…")
