@@ -706,3 +706,9 @@ test "at any width, each word on the board is whole or ends in an ellipsis" {
     }
   }
 }
+
+test "long names don't keep the small table from fitting" {
+  var player = with_names(0, ["stay", "quarter", "half", "three_quarters"], (80, 24))
+  _ = player.press("1212\r\r")
+  expect player.table_rows() == ["1 2", "1 1 2", "2 2 1"]
+}
