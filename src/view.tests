@@ -712,3 +712,19 @@ test "long names don't keep the small table from fitting" {
   _ = player.press("1212\r\r")
   expect player.table_rows() == ["1 2", "1 1 2", "2 2 1"]
 }
+
+test "the small table is the same however long the names are" (seed: u64) {
+  var rng = random.new(seed)
+  number = rng.below(11)
+  puzzle = catalog.puzzles()[number]
+  solution = solver.solve(puzzle.topic.group, puzzle.lane_count) else panic("it can't be won")
+  keys = solution.lanes.map(place => "{(place else panic("unsorted")) + 1}").join("")
+  padding = "_".repeat(rng.between(1, 20))
+  names = puzzle.topic.elements.map(element => element.name)
+
+  var plain = with_names(number, names, (80, 24))
+  var padded = with_names(number, names.map(name => name + padding), (80, 24))
+  _ = plain.press("{keys}\r\r")
+  _ = padded.press("{keys}\r\r")
+  expect padded.table_rows() == plain.table_rows()
+}
