@@ -17,9 +17,11 @@ pub fn least_width(game: Game, display: Display) -> Size {
 }
 
 fn label_width(game: Game, display: Display) -> Size {
-  if display.shows_lane_numbers { return "{game.puzzle.lane_count}".size }
+  if display.shows_lane_numbers { return number_width(game) }
   tile.name_width(game.puzzle.topic.value)
 }
+
+fn number_width(game: Game) -> Size { "{game.puzzle.lane_count}".size }
 
 data Layout { room: (Size, Size), scale: Scale, last_corner: Corner }
 
@@ -28,7 +30,9 @@ fn Layout.new(game: Game, display: Display, size: (Size, Size)) -> Layout {
   var count = game.sorting.lanes.size
   var scale = Scale.fit(room, count, game.puzzle.lane_count, label_width(game, display))
   if shown_quotient(game, display) is some(quotient) {
-    scale = collapsing(scale, count / quotient.size(), quotient.size(), display.collapse)
+    small = Scale.fit(room, quotient.size(), quotient.size(), number_width(game))
+    last_width = scale.width.clamp(number_width(game), small.width)
+    scale = collapsing(scale, last_width, count / quotient.size(), display.collapse)
     count = quotient.size()
   }
 
@@ -40,15 +44,20 @@ fn shown_quotient(game: Game, display: Display) -> read Group? {
 }
 
 // A cell of the small table starts as a whole block of the large one, and shrinks to a single cell.
-fn collapsing(cell: Scale, lane_size: Size, lane_count: Size, collapse: Collapse) -> Scale {
-  width = max(cell.width, "{lane_count}".size)
-  extra = (lane_size - 1) * min(collapse_steps - collapse, shrinking_steps)
+// That only holds a lane's number, so it may end up narrower than a cell that holds a name.
+fn collapsing(cell: Scale, last_width: Size, lane_size: Size, collapse: Collapse) -> Scale {
   Scale {
-    heading_width: width,
-    width: width + (extra * (cell.width + 1)).ceil_div(shrinking_steps),
-    height: cell.height + (extra * cell.height).ceil_div(shrinking_steps),
+    heading_width: shrinking(cell.width, last_width, collapse),
+    width: shrinking(lane_size * (cell.width + 1) - 1, last_width, collapse),
+    height: shrinking(lane_size * cell.height, cell.height, collapse),
     has_row_gaps: cell.has_row_gaps,
   }
+}
+
+// A length on its way down from `first` to `last`, and never below `last`.
+fn shrinking(first: Int, last: Size, collapse: Collapse) -> Size {
+  steps_left = min(collapse_steps - collapse, shrinking_steps)
+  last + (max(first - last, 0) * steps_left).ceil_div(shrinking_steps)
 }
 
 // Scrolls a table that's drawn at this size, by some rows and columns.
