@@ -728,3 +728,8 @@ test "the small table is the same however long the names are" (seed: u64) {
   _ = padded.press("{keys}\r\r")
   expect padded.table_rows() == plain.table_rows()
 }
+
+test "the title doesn't crowd out the number of lanes" {
+  var player = Player.new((54, 24))
+  expect player.read_after("{down.repeat(10)}\r").contains("into 6 lanes")
+}
