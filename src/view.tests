@@ -733,3 +733,19 @@ test "the title doesn't crowd out the number of lanes" {
   var player = Player.new((54, 24))
   expect player.read_after("{down.repeat(10)}\r").contains("into 6 lanes")
 }
+
+test "the number of lanes is shown whatever the title, if the screen can hold it" (
+  title: Text,
+  extra: u8,
+) {
+  topic = Topic { ..catalog.puzzles()[0].topic.value, title }
+  puzzle = Puzzle.new(Frozen.of(topic), 2, "") else panic("it can't be posed")
+  var player = Player {
+    app: App.new([puzzle]),
+    session: ui.Session.new((16 + Int(extra) % 64, 24)),
+  }
+
+  for keys in ["\r", "1212", "\r"] {
+    expect player.read_after(keys).lines()[0].contains("into 2 lanes")
+  }
+}
