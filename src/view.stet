@@ -78,7 +78,7 @@ fn menu_cell(game: Game, column: Size) {
 }
 
 fn game_screen(game: Game, edit display: Display, columns: Size, rows: Size) {
-  title_bar(game)
+  title_bar(game, columns)
   ui.with_size((_, board_rows) => board(game, edit display, columns, board_rows))
 
   // The keys and the hint share the rows that a rejection leaves. The keys always get one.
@@ -114,17 +114,24 @@ fn board(game: Game, edit display: Display, columns: Size, rows: Size) {
   }
 }
 
-fn title_bar(game: Game) {
-  left = game.sorting.members(none).size
-  ui.row(gap: 2, () => {
-    lanes = game.puzzle.lane_count.with_noun("lane", "lanes")
-    ui.label("{game.puzzle.topic.title}, into {lanes}", style: bold, width: :fill)
-    if left > 0 {
-      ui.label("{left} left to sort", style: muted)
-    } else if game.verdict is none {
-      ui.label("Press Enter to check", style: Style { color: :yellow, bold: true })
-    }
+// The title is cut short, and the status left out, before the number of lanes is lost.
+fn title_bar(game: Game, columns: Size) {
+  goal = ", into {game.puzzle.lane_count.with_noun("lane", "lanes")}"
+  var status = status_of(game)
+  if goal.size + status.text.size >= columns { status.text = "" }
+
+  title_room = max(columns - goal.size - status.text.size, 0)
+  ui.row(() => {
+    ui.label(tui.truncate(game.puzzle.topic.title, title_room) + goal, style: bold, width: :fill)
+    ui.label(status.text, style: status.style)
   })
+}
+
+fn status_of(game: Game) -> Run {
+  left = game.sorting.members(none).size
+  if left > 0 { return Run { text: "  {left} left to sort", style: muted } }
+  if game.verdict is not none { return Run { text: "" } }
+  Run { text: "  Press Enter to check", style: Style { color: :yellow, bold: true } }
 }
 
 fn game_keys(edit app: App) {
