@@ -749,3 +749,12 @@ test "the number of lanes is shown whatever the title, if the screen can hold it
     expect player.read_after(keys).lines()[0].contains("into 2 lanes")
   }
 }
+
+test "a rejection's cells are in view when the player comes back to it" {
+  var player = Player.new((54, 14))
+  expect player.read_after("{down.repeat(10)}\r12312345646\r").count("!") == 4
+  expect player.read_after("{escape}\r").count("!") == 4
+
+  // The other way back is by winning the puzzle before it.
+  expect player.read_after("{escape}{up}\r123232323111\r\r\r").count("!") == 4
+}
