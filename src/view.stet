@@ -65,7 +65,10 @@ fn menu(edit app: App) {
   })
 
   key_list([("↑↓", "choose"), ("Enter", "play"), ("q", "quit")])
-  if ui.is_pressed(:enter) { app.open() }
+  if ui.is_pressed(:enter) {
+    app.open()
+    table_view.scroll_to_clash(app.games[app.current], edit app.display)
+  }
 }
 
 fn menu_cell(game: Game, column: Size) {
