@@ -23,6 +23,10 @@ fn from_file(file: TableFile, default_title: Str) -> List<Puzzle> {
     }
   }
 
+  claim if succeeds {
+    result.size > 0 and are_asked_for(result, result[0].topic.group, file.settings)
+  }
+
   group = Group.check(file.table) catch flaw {
     fail Refusal { reason: "this isn't a group: {explain(file, flaw)}" }
   }
@@ -46,19 +50,22 @@ spec fn offers(puzzles: [Puzzle], lane_count: Int) -> Bool {
   any puzzle in puzzles { puzzle.lane_count == lane_count }
 }
 
+// The puzzles have the listed numbers of lanes, or else all that take some thought and can be won.
+spec fn are_asked_for(puzzles: [Puzzle], group: Group, settings: Settings) -> Bool {
+  if settings.lane_counts is some(counts) {
+    puzzles.map(puzzle => puzzle.lane_count) == counts
+  } else {
+    every count in 2..group.size() { offers(puzzles, count) == can_be_won(group, count) }
+  }
+}
+
 fn from_settings(topic: Frozen<Topic>, settings: Settings) -> List<Puzzle> {
   claim succeeds == can_pose(topic.group, settings)
   claim if succeeds {
     result.size > 0 and every puzzle in result { puzzle.topic == topic }
   }
 
-  claim if succeeds and settings.lane_counts is some(counts) {
-    result.map(puzzle => puzzle.lane_count) == counts
-  }
-
-  claim if succeeds and settings.lane_counts is none {
-    every count in 2..topic.group.size() { offers(result, count) == can_be_won(topic.group, count) }
-  }
+  claim if succeeds { are_asked_for(result, topic.group, settings) }
 
   hint = settings.hint
   lane_counts = settings.lane_counts else return most_interesting(every_puzzle(topic, hint))
