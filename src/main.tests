@@ -80,3 +80,16 @@ test "a file can't send control codes to the terminal" {
   _ = main()
   expect not Stdout.out.contains("\x1b") and not Log.lines.any(line => line.contains("\x1b"))
 }
+
+const sample_table: [u8] = embed "../tables/units-mod-15.txt"
+
+test "the table that comes with the game gives its two puzzles" {
+  run_as_written()
+  Env.arguments.push("--check")
+  give_table(sample_table.utf8() else panic("it isn't text"))
+  expect main() == 0
+    and Stdout.out.lines() == [
+      "Multiplication mod 15: a group of 8 elements, into 2 lanes",
+      "Multiplication mod 15: a group of 8 elements, into 4 lanes",
+    ]
+}
