@@ -7,6 +7,16 @@
   the game says that it isn't finished, and what's missing.
 - **What if an instructor asks for a number of lanes that can't be won?** The file is refused, with
   the numbers that can be.
+- **Must both of a rejection's cells be in view?** The message always gives both products, but in a
+  table that scrolls, their cells can be too far apart to show together, as in S4 on 80 by 24. The
+  judge could instead pick the two closest cells that clash, and not the first two that it finds.
+- **What if long names begin alike?** rotate_clockwise_90 and rotate_clockwise_180 both show as
+  rotate_clockw… on the board. Such a file could instead be refused, or its names cut in the middle.
+- **Should more than twelve lanes be allowed?** They are, but their colors repeat, so a block of one
+  color can still be wrong. Pressing n tells the lanes apart. The game could instead start that way.
+- **How small a screen has to be playable?** Any size is accepted, but at 80 by 8 the text leaves no
+  room for the list of puzzles or the board, and a very long hint hides the board until it's closed.
+  The game could instead drop that text, or ask for a larger window.
 
 ## Rules that must always hold
 1. **A right answer always wins.** If I've sorted every element, no lane is empty, and any two lanes
@@ -32,5 +42,7 @@
 - There's no limit on a group's size. Colors repeat after the twelfth lane, or after the sixth on a
   terminal with 16 colors.
 - A name that's wider than 14 columns is cut short in the lanes and the table, but not in a rejection.
-- On a crowded screen, the hint is cut short before a rejection is. A rejection is whole whenever it
-  fits between the title and one row of keys.
+  Whatever is cut short on the board ends in an ellipsis.
+- On a crowded screen, the hint and the keys are cut short before a rejection is. A rejection is whole
+  whenever it fits between the title and one row of keys. The title is cut short before the number of
+  lanes is.

@@ -73,4 +73,5 @@ that are handed to the screen. They don't say how long anything takes.
 - The keys, against a plain version of the game.
 - Reading a file into a table, and the wording of refusals.
 - That the built-in groups match their names and pictures.
-- That large tables, of up to 720 elements, are checked within a minute.
+- That a few large tables, of up to 720 elements, are checked within a minute. A group with very many
+  normal subgroups takes much longer than others of its size.
