@@ -1,5 +1,3 @@
-import arrays
-
 const pair = "* e a\ne e a\na a e\n"
 
 fn refusal(text: Str) -> Text {
@@ -91,7 +89,8 @@ table Piece          | text: Str  | seen: Str {
 }
 
 test "two names are accepted exactly when both show, and differently" (names: [[Piece; 2]; 2]) {
-  [a, b] = arrays.map(names, pieces => "{pieces[0].text}{pieces[1].text}")
+  typed = names.map(pieces => "{pieces[0].text}{pieces[1].text}")
+  (a, b) = (typed[0], typed[1])
   seen = names.map(pieces => "{pieces[0].seen}{pieces[1].seen}")
   is_accepted = refusal("* {a} {b}\n{a} {a} {b}\n{b} {b} {a}") == "accepted"
   expect is_accepted == (not seen.has("") and seen[0] != seen[1])
