@@ -26,3 +26,13 @@ pub fn reordered(topic: Topic, order: [Size]) -> Topic {
   group = Group.check(Table.new(rows))
   Topic { title: topic.title, group, elements: order.map(element => topic.elements[element]) }
 }
+
+// The text of a table in which the names add up like hours on a clock, starting from 0.
+pub fn cyclic_table(names: [Text]) -> Text {
+  var text = "* {names.join(" ")}\n"
+  for row, name in names {
+    text.add("{name} {(names[row..] + names[..row]).join(" ")}\n")
+  }
+
+  text
+}

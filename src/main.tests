@@ -2,6 +2,7 @@
 import sockets { FakeSignals }
 import system { FakeDisk, FakeEnv, FakeLog, FakeStdin, FakeStdout }
 import unix { FakeTerminal }
+import ./helpers { cyclic_table }
 
 with Env = FakeEnv.new(),
   Fs, Disk = FakeDisk.new(),
@@ -92,4 +93,16 @@ test "the table that comes with the game gives its two puzzles" {
       "Multiplication mod 15: a group of 8 elements, into 2 lanes",
       "Multiplication mod 15: a group of 8 elements, into 4 lanes",
     ]
+}
+
+test "a table whose names would all look the same is refused, with or without --check" {
+  run_as_written()
+  if each(false, true) { Env.arguments.push("--check") }
+  give_table(cyclic_table([0, 90, 180, 270].map(angle => "rotate_clockwise_{angle}")))
+  Stdin.after(1s, "q")
+  expect main() == 1 and Stdout.out.is_empty()
+  expect Log.lines == [
+    "symmetries: table.txt: line 1: rotate_clockwise_0 and rotate_clockwise_90 need shortening, "
+      + "since they look the same once they're cut to the board's 14 columns",
+  ]
 }
