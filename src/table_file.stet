@@ -20,6 +20,15 @@ data Line { number: Size, text: Str, first: Str, rest: List<Str> }
 fn Line.refusal(self, reason: Str) -> Refusal { Refusal { reason: "line {@number}: {reason}" } }
 
 pub fn parse(text: Str) -> TableFile {
+  // **No two elements look the same** at the board's 14 columns.
+  claim if succeeds {
+    every later, name in result.names {
+      every earlier in 0..later {
+        appearance(tui.truncate(result.names[earlier], 14)) != appearance(tui.truncate(name, 14))
+      }
+    }
+  }
+
   lines = content_lines(text)
   top = lines.find_where(line => not line.first.contains(":"))
     else fail Refusal { reason: "there's no table in it" }

@@ -1,3 +1,6 @@
+import ./helpers { cyclic_table }
+import ./tile { Area, Tile }
+
 const pair = "* e a\ne e a\na a e\n"
 
 fn refusal(text: Str) -> Text {
@@ -98,4 +101,32 @@ test "two names are accepted exactly when both show, and differently" (names: [[
 
 test "an accent with no letter before it isn't drawn, so it doesn't make a new name" {
   expect refusal("* a \u{301}a") == "line 1: \u{301}a heads two columns"
+}
+
+// What a reader sees of a name on a tile that has room to spare.
+fn seen_on_tile(name: Str) -> Text {
+  var frame = tui.Frame.new((30, 1))
+  Tile { text: name, lane: none }.draw(edit frame, Area { left: 0, top: 0, width: 30 })
+  appearance(frame.text().trim())
+}
+
+// After twelve columns of a name, these fall on either side of where it's cut.
+table Ending | text: Str {
+  nothing    | ""
+  letter     | "a"
+  composed   | "\u{e9}"
+  decomposed | "e\u{301}"
+  wide       | "回"
+  ellipsis   | "…"
+  zero_width | "\u{200b}"
+  blank      | "\u{2800}"
+}
+
+test "long names are accepted exactly when they differ, whole and on their tiles" (
+  endings: [[Ending; 3]; 3],
+) {
+  names: List<Text> = endings.map(parts => "quarter_turn{parts.map(part => part.text).join("")}")
+  whole = Set.of(names.map(name => appearance(name)))
+  on_tiles = Set.of(names.map(name => seen_on_tile(name)))
+  expect (refusal(cyclic_table(names)) == "accepted") == (whole.size == 3 and on_tiles.size == 3)
 }
