@@ -10,8 +10,6 @@
 - **Must both of a rejection's cells be in view?** The message always gives both products, but in a
   table that scrolls, their cells can be too far apart to show together, as in S4 on 80 by 24. The
   judge could instead pick the two closest cells that clash, and not the first two that it finds.
-- **What if long names begin alike?** rotate_clockwise_90 and rotate_clockwise_180 both show as
-  rotate_clockw… on the board. Such a file could instead be refused, or its names cut in the middle.
 - **Should more than twelve lanes be allowed?** They are, but their colors repeat, so a block of one
   color can still be wrong. Pressing n tells the lanes apart. The game could instead start that way.
 - **How small a screen has to be playable?** Any size is accepted, but at 80 by 8 the text leaves no
@@ -30,6 +28,7 @@
 6. **Every puzzle that I'm given can be won.**
 7. **If I'm told that a number of lanes can't be won, it can't.** The numbers that I'm offered in its
    place are all those that can.
+8. **I can tell the elements apart.** No two in an accepted file look the same at the board's 14 columns.
 
 ## Other rules
 - A sorting is only judged at Enter. Moving any element takes the verdict away, even a win.
@@ -43,6 +42,8 @@
   terminal with 16 colors.
 - A name that's wider than 14 columns is cut short in the lanes and the table, but not in a rejection.
   Whatever is cut short on the board ends in an ellipsis.
+- If several names look the same once they're cut, the refusal gives the first in the heading that looks
+  like an earlier one, and that earlier one, both in full.
 - On a crowded screen, the hint and the keys are cut short before a rejection is. A rejection is whole
   whenever it fits between the title and one row of keys. The title is cut short before the number of
   lanes is.

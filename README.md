@@ -43,6 +43,9 @@ Put spaces or tabs between names. `lanes` can list several numbers, for a puzzle
 you get every number that can be won, apart from 1 and the group's size. A table that isn't a group,
 or a number of lanes that can't be won, is refused with the reason and exit code 1.
 
+The board has 14 columns for a name, and cuts a wider one to fit, ellipsis included. A file is refused
+if two names would then look the same, as rotate_clockwise_0 and rotate_clockwise_90 would.
+
 ## What's proved
 
 For every table and every sorting:
@@ -61,9 +64,11 @@ For every table and every sorting:
 - Once a file has been read, it's accepted exactly when its table is a group and each number of lanes
   that it lists can be won. Its puzzles have that table, those names and those numbers of lanes. If it
   lists none, they include every number that can be won, above 1 and below the group's size.
+- No two names in an accepted file are the same once they're cut to 14 columns, even with invisible
+  characters left out. That the board cuts them just so, and which characters are invisible, is only tested.
 
-The proofs start after a file's text has been read into a table, and stop at the verdicts and tables
-that are handed to the screen. They don't say how long anything takes.
+The other proofs start after a file's text has been read into a table, and stop at the verdicts and
+tables that are handed to the screen. They don't say how long anything takes.
 
 **Checked at run time:** that each built-in table is a group, and that its number of lanes can be won.
 

@@ -2,6 +2,7 @@
 import unicode
 import extra/tui
 import ./group { Table }
+import ./tile
 
 const blank_braille = '\u{2800}'
 
@@ -21,13 +22,7 @@ fn Line.refusal(self, reason: Str) -> Refusal { Refusal { reason: "line {@number
 
 pub fn parse(text: Str) -> TableFile {
   // **No two elements look the same** at the board's 14 columns.
-  claim if succeeds {
-    every later, name in result.names {
-      every earlier in 0..later {
-        appearance(tui.truncate(result.names[earlier], 14)) != appearance(tui.truncate(name, 14))
-      }
-    }
-  }
+  claim if succeeds { look_different(result.names) }
 
   lines = content_lines(text)
   top = lines.find_where(line => not line.first.contains(":"))
@@ -37,6 +32,14 @@ pub fn parse(text: Str) -> TableFile {
   elements = read_heading(lines[top])
   TableFile { settings, names: elements.keys(), table: read_rows(lines[top + 1..], elements) }
 }
+
+spec fn look_different(names: [Text]) -> Bool {
+  every later, name in names {
+    every earlier in 0..later { on_the_board(names[earlier]) != on_the_board(name) }
+  }
+}
+
+spec fn on_the_board(name: Text) -> Text { appearance(tui.truncate(name, 14)) }
 
 // Leaves out blank lines, comments and a byte-order mark.
 fn content_lines(text: Str) -> List<Line> {
@@ -86,16 +89,31 @@ fn read_lane_counts(line: Line, value: Str) -> LaneCounts {
 
 // Gives each element's position by its name. The heading's first word is just the table's corner.
 fn read_heading(line: Line) -> Map<Text, Size> {
+  claim if succeeds { look_different(result.keys()) }
+
   if line.rest.is_empty() {
     fail line.refusal("expected a corner such as *, and then the elements")
   }
 
-  var elements = Map<Text, Size>(), seen = Set<Text>()
+  var elements = Map<Text, Size>(), seen = Set<Text>(), names_by_label = Map<Text, Text>()
   for position, name in line.rest {
+    invariant look_different(elements.keys())
+    invariant every earlier in elements.keys() { names_by_label.has(on_the_board(earlier)) }
+
     if not is_name(name) { fail line.refusal("{name} can't be an element's name") }
     shown = appearance(name)
     if seen.has(shown) { fail line.refusal("{name} heads two columns") }
     seen.add(shown)
+
+    label = appearance(tui.truncate(name, tile.max_name_width))
+    if names_by_label.get(label) is some(earlier) {
+      fail line.refusal(
+        "{earlier} and {name} need shortening, since they look the same once they're cut to the "
+          + "board's {tile.max_name_width} columns"
+      )
+    }
+
+    names_by_label[label] = name
     elements[name] = position
   }
 

@@ -130,3 +130,16 @@ test "long names are accepted exactly when they differ, whole and on their tiles
   on_tiles = Set.of(names.map(name => seen_on_tile(name)))
   expect (refusal(cyclic_table(names)) == "accepted") == (whole.size == 3 and on_tiles.size == 3)
 }
+
+test "names of just 14 columns are accepted, and so are longer ones that begin differently" {
+  expect refusal(cyclic_table(["quarter_turn_0", "quarter_turn_2"])) == "accepted"
+  expect refusal(cyclic_table(["leave_it_as_it_is", "turn_it_half_way"])) == "accepted"
+  expect refusal(cyclic_table(["quarter_turn_00", "quarter_turn_20"]))
+    .starts_with("line 1: quarter_turn_00 and quarter_turn_20 need shortening")
+}
+
+test "the first name that looks like an earlier one is reported, at the heading's line" {
+  heading = "* rotate_clockwise_0 mirror_in_the_x_axis e mirror_in_the_y_axis rotate_clockwise_90"
+  expect refusal("title: Long\n\n{heading}")
+    .starts_with("line 3: mirror_in_the_x_axis and mirror_in_the_y_axis need shortening")
+}
