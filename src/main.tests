@@ -2,6 +2,7 @@
 import sockets { FakeSignals }
 import system { FakeDisk, FakeEnv, FakeLog, FakeStdin, FakeStdout }
 import unix { FakeTerminal }
+import extra/tui
 import ./helpers { cyclic_table }
 
 with Env = FakeEnv.new(),
@@ -105,4 +106,18 @@ test "a table whose names would all look the same is refused, with or without --
     "symmetries: table.txt: line 1: rotate_clockwise_0 and rotate_clockwise_90 need shortening, "
       + "since they look the same once they're cut to the board's 14 columns",
   ]
+}
+
+test "started in a small window, it asks for a larger one, and q quits" {
+  run_as_written()
+  (columns, rows) = each((80, 8), (80, 9), (39, 24))
+  Terminal.columns = columns
+  Terminal.rows = rows
+  Stdin.after(1s, "q")
+  expect main() == 0
+
+  // Replays the output, up to where the program gives the screen back.
+  var screen = tui.Pane.new(columns, rows, 0)
+  _ = screen.push(Stdout.out.cut_bytes("\x1b[?1049l").0)
+  expect screen.frame(0).text().trim() == "Enlarge the window to 40 by 10"
 }

@@ -758,3 +758,19 @@ test "a rejection's cells are in view when the player comes back to it" {
   // The other way back is by winning the puzzle before it.
   expect player.read_after("{escape}{up}\r123232323111\r\r\r").count("!") == 4
 }
+
+const request = "Enlarge the window to 40 by 10"
+
+test "a rejection waits behind a request for a larger window" {
+  var player = Player.new()
+  products = "! e · r = r in lane 2 .\n! f · r = r³f in lane 4 ."
+  before = player.read_after("{down.repeat(6)}\r12341234\r")
+  expect before.contains(products)
+
+  player.session.resize((20, 6))
+  expect player.read_after("x1{escape}").trim() == "Enlarge the window\nto 40 by 10"
+  player.session.resize((80, 24))
+  expect player.read_after("") == before
+  player.session.resize((40, 10))
+  expect player.read_after("").contains(products)
+}
