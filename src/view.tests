@@ -774,3 +774,70 @@ test "a rejection waits behind a request for a larger window" {
   player.session.resize((40, 10))
   expect player.read_after("").contains(products)
 }
+
+// Most of these are near the limit, on one side of it or the other.
+fn some_size(edit rng: random.Rng) -> (Int, Int) {
+  if rng.below(3) == 0 { return (rng.between(1, 120), rng.between(1, 40)) }
+  (rng.between(38, 44), rng.between(9, 12))
+}
+
+fn asks_to_enlarge(screen: Str) -> Bool {
+  shown = screen.words().list().join("")
+  whole = request.replace(" ", "")
+  if shown.strip_suffix("…") is some(start) { whole.starts_with(start) } else { shown == whole }
+}
+
+test "at any size, a rejection is whole or the window is too small and says so" (seed: u64) {
+  var rng = random.new(seed)
+  attempt = Attempt.near_miss(catalog.puzzles()[rng.below(11)], edit rng)
+  if not attempt.has_clash() { return }
+
+  var player = attempt.play()
+  rejection = player.read_after("").lines()[19..22].join(" ")
+  expect rejection.starts_with("No:") and rejection.count("=") == 2
+  for _ in 0..12 {
+    (columns, rows) = some_size(edit rng)
+    player.session.resize((columns, rows))
+    screen = player.read_after("h").replace("\n", " ")
+    expect if columns < 40 or rows < 10 {
+      asks_to_enlarge(screen)
+    } else {
+      screen.contains(rejection)
+    }
+  }
+}
+
+test "resizing changes nothing, and nor does a key in a window that's too small" (seed: u64) {
+  var rng = random.new(seed), resized = Player.new(), steady = Player.new()
+  choices: List<Text> = [
+    up,
+    down,
+    left,
+    right,
+    escape,
+    "\r",
+    "\r",
+    "1",
+    "x",
+    "x1212\r",
+    "h",
+    "n",
+    " ",
+  ]
+  for _ in 0..20 {
+    keys = choices[rng.below(choices.size)]
+    (columns, rows) = some_size(edit rng)
+    resized.session.resize((columns, rows))
+    if columns < 40 or rows < 10 {
+      _ = resized.press("{keys}sd")
+    } else {
+      _ = resized.press(keys)
+      _ = steady.press(keys)
+    }
+
+    expect resized.app == steady.app
+  }
+
+  resized.session.resize((80, 24))
+  expect resized.read_after("") == steady.read_after("")
+}
