@@ -29,6 +29,9 @@
 7. **If I'm told that a number of lanes can't be won, it can't.** The numbers that I'm offered in its
    place are all those that can.
 8. **I can tell the elements apart.** No two in an accepted file look the same at the board's 14 columns.
+9. **I never have to guess at a rejection.** In a built-in puzzle, at any size of window, I see both of
+   its products or I'm asked to enlarge the window.
+10. **Resizing is safe.** It never changes my sorting, my verdict or what I've solved.
 
 ## Other rules
 - A sorting is only judged at Enter. Moving any element takes the verdict away, even a win.
@@ -44,6 +47,8 @@
   Whatever is cut short on the board ends in an ellipsis.
 - If several names look the same once they're cut, the refusal gives the first in the heading that looks
   like an earlier one, and that earlier one, both in full.
+- The request to enlarge the window wraps, and is cut short if it still doesn't fit. A collapse waits
+  while it shows.
 - On a crowded screen, the hint and the keys are cut short before a rejection is. A rejection is whole
   whenever it fits between the title and one row of keys. The title is cut short before the number of
   lanes is.

@@ -25,6 +25,9 @@ into the lanes' own. If you're wrong, you see two products that show why.
 
 A cell is its row times its column. For the shapes, a·b means "do a, and then b".
 
+The window needs at least 40 columns and 10 rows. A smaller one shows only "Enlarge the window to 40 by
+10". Meanwhile q still quits, the game's other keys do nothing, and the game waits as you left it.
+
 ## Your own table
 
     # The three settings are optional, and come before the table.

@@ -10,9 +10,14 @@ import ./table_view
 const bold = Style { bold: true }
 const muted = Style { dim: true }
 
+// The smallest window that the game is played in.
+const least_columns = 40
+const least_rows = 10
+
 // Messages get at least this many rows, so that the table doesn't jump when they change.
 const message_rows = 4
 
+const margin = 1
 const title_rows = 1
 const board_gap = 2
 const collapse_beat = 100ms
@@ -33,19 +38,28 @@ const menu_columns = [
 
 // This runs again after every key or timer, so the state only changes inside a handler.
 pub fn show(edit app: App) {
-  ui.column(height: :fill, padding: (1, 0), () => {
-    if app.is_playing {
-      ui.with_size((columns, rows) => {
-        game_screen(app.games[app.current], edit app.display, columns, rows)
-      })
-
-      game_keys(edit app)
+  ui.with_size((columns, rows) => {
+    if columns < least_columns or rows < least_rows {
+      ui.text("Enlarge the window to {least_columns} by {least_rows}")
     } else {
-      menu(edit app)
+      ui.column(
+        height: :fill,
+        padding: (margin, 0),
+        () => play(edit app, columns - 2 * margin, rows),
+      )
     }
   })
 
   if ui.is_pressed(:char('q')) { ui.quit() }
+}
+
+fn play(edit app: App, columns: Size, rows: Size) {
+  if app.is_playing {
+    game_screen(app.games[app.current], edit app.display, columns, rows)
+    game_keys(edit app)
+  } else {
+    menu(edit app)
+  }
 }
 
 fn menu(edit app: App) {

@@ -478,7 +478,7 @@ test "a rejection that fits between the title and the keys is whole, however lon
     south south west  north east
     west  west  north east  south
     """
-  size = each((80, 24), (80, 5), (40, 12), (40, 8), (30, 10), (20, 14))
+  size = each((80, 24), (80, 10), (40, 12), (40, 10), (40, 11), (40, 14))
   var player = Player { app: App.new(lesson.puzzles(text, "")), session: ui.Session.new(size) }
   expect player.read_after("\r1122h\r")
     .replace("\n", " ")
@@ -648,27 +648,39 @@ test "a cell in the last column keeps its flag, on a screen of any width" {
   expect screen.contains("! r²f · r⁵f = r³") and screen.count("!") == 4
 }
 
+// The same puzzle, with this after each of its names.
+fn lengthened(puzzle: Puzzle, tail: Str) -> Puzzle {
+  elements = puzzle.topic.elements.map(element => Element { ..element, name: element.name + tail })
+  topic = Frozen.of(Topic { ..puzzle.topic.value, elements })
+  Puzzle.new(topic, puzzle.lane_count, puzzle.hint) else panic("it can't be posed")
+}
+
 test "the keys give way to a rejection's second product" {
-  var player = Player.new((20, 10))
-  screen = player.read_after("{down.repeat(10)}\r12312345646\r").replace("\n", " ")
-  expect screen.contains("! r · f = rf in lane 5 . ! r · r³f = r⁴f in lane 6 .")
+  tail = "_of_this_hexagon"
+  puzzle = lengthened(catalog.puzzles()[10], tail)
+  var player = Player { app: App.new([puzzle]), session: ui.Session.new((40, 10)) }
+  screen = player.read_after("\r12312345646\r").replace("\n", " ")
+  expect screen.contains("! r{tail} · f{tail} = rf{tail} in lane 5 .")
+  expect screen.contains("! r{tail} · r³f{tail} = r⁴f{tail} in lane 6 .")
+  expect not screen.contains("q quit")
 }
 
 test "a rejection is whole on every screen with room for it and one row of keys" (seed: u64) {
   var rng = random.new(seed)
-  attempt = Attempt.near_miss(catalog.puzzles()[rng.below(11)], edit rng)
+  puzzle = lengthened(catalog.puzzles()[rng.below(11)], "_".repeat(rng.below(60)))
+  attempt = Attempt.near_miss(puzzle, edit rng)
   if not attempt.has_clash() { return }
 
   // A tall screen shows how many rows the rejection takes at this width.
   var player = attempt.play()
-  columns = rng.between(8, 80)
+  columns = rng.between(40, 80)
   player.session.resize((columns, 100))
   tall = player.read_after("")
   start = tall.find_bytes("No:") else panic("it wasn't rejected")
   rejection = "{tall[start..].cut_last('.').0}."
 
   for key_rows in 1..=8 {
-    player.session.resize((columns, 1 + rejection.lines().size + key_rows))
+    player.session.resize((columns, max(1 + rejection.lines().size + key_rows, 10)))
     for _ in 0..2 { expect player.read_after("h").contains(rejection) }
   }
 }
@@ -684,21 +696,21 @@ fn with_names(number: Size, names: [Text], size: (Int, Int)) -> Player {
 }
 
 test "a product isn't cut down to another element's name" {
-  var player = with_names(0, ["stay", "turn", "turn_twice", "turn_back"], (36, 24))
-  expect not player.read_after("").contains("turn_twice turn\n")
+  var player = with_names(0, ["stay", "turn", "turn_halfway", "turn_back"], (40, 24))
+  expect player.read_after("").contains("turn_halfway tur…\n")
 }
 
 test "a caption that's cut short says so" {
-  var player = Player.new((30, 16))
-  expect player.read_after("{down.repeat(10)}\r").contains("Lanes arr… ")
+  var player = Player.new((40, 16))
+  expect player.read_after("{down.repeat(10)}\r").contains("Lanes arrows s… ")
 }
 
 test "at any width, each word on the board is whole or ends in an ellipsis" {
   names: List<Text> = ["e", "quarter", "half_a_turn", "three_quarters"]
   captions = "Lanes arrows show more Row · column w a s d scroll n shows lanes ? 1 2"
-  var player = with_names(0, names, (each(3..=100), 100))
+  var player = with_names(0, names, (each(40..=100), 100))
   for keys in ["", "0120", "d", "sd"] {
-    // The messages and the keys are further down, even when they wrap a letter at a time.
+    // The messages and the keys are further down.
     for row in player.press(keys).runs()[1..20] {
       for word in labels_in(row).map(label => label.text) {
         expect names.has(word) or captions.words().has(word) or word.ends_with("…")
@@ -742,7 +754,7 @@ test "the number of lanes is shown whatever the title, if the screen can hold it
   puzzle = Puzzle.new(Frozen.of(topic), 2, "") else panic("it can't be posed")
   var player = Player {
     app: App.new([puzzle]),
-    session: ui.Session.new((16 + Int(extra) % 64, 24)),
+    session: ui.Session.new((40 + Int(extra) % 64, 24)),
   }
 
   for keys in ["\r", "1212", "\r"] {
