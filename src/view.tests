@@ -853,3 +853,23 @@ test "resizing changes nothing, and nor does a key in a window that's too small"
   resized.session.resize((80, 24))
   expect resized.read_after("") == steady.read_after("")
 }
+
+test "at 40 by 10, the list shows the chosen puzzle" {
+  var player = Player.new((40, 10))
+  expect player.read_after("").contains("\nTurns of … 4 2")
+  expect player.read_after(down.repeat(10)).contains("\nTurns and… 12 6")
+}
+
+test "at 40 by 10, an unfinished sorting leaves a row for the board" {
+  var player = Player.new((40, 10))
+  screen = player.read_after("{down.repeat(10)}\r000000123456\r")
+  expect screen.contains("? 1 2 3 4 f rf r²f\n> e ─┊──┊──┊──┊─── f e r⁵ r⁴\n")
+  expect screen.contains("Not finished: nothing clashes so far,\nbut e isn't in a lane.")
+}
+
+test "at 40 by 10, the table still has a row as it starts to collapse" {
+  var player = Player.new((40, 10))
+  _ = player.press("{down.repeat(4)}\r11112222\r")
+  player.session.advance(collapse_beat)
+  expect player.read_after("").lines()[3].ends_with(" 1 1")
+}
