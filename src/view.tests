@@ -402,7 +402,11 @@ fn labels_in(runs: [Run]) -> List<Label> {
 // Reads a screen that's wide enough for its messages not to wrap.
 fn Player.board(edit self) -> Board {
   frame = @press("")
-  rows = frame.runs()[..frame.rows - message_rows - 1].map(runs => labels_in(runs))
+  Board.of(frame.runs()[..frame.rows - message_rows - 1].map(runs => labels_in(runs)))
+}
+
+// Splits a screen's rows, from its title down, at the table's caption.
+fn Board.of(rows: [List<Label>]) -> Board {
   caption = rows[1].first_where(label => label.text is "Row" | "Lane") else panic("no caption")
   var board = Board {}
   for row in rows[2..] {
@@ -872,4 +876,71 @@ test "at 40 by 10, the table still has a row as it starts to collapse" {
   _ = player.press("{down.repeat(4)}\r11112222\r")
   player.session.advance(collapse_beat)
   expect player.read_after("").lines()[3].ends_with(" 1 1")
+}
+
+// From 40 by 10 up, and mostly with few rows to spare.
+fn playable_size(edit rng: random.Rng) -> (Int, Int) {
+  (40 + rng.below(rng.between(1, 80)), 10 + rng.below([1, 3, 30][rng.below(3)]))
+}
+
+test "from 40 by 10 up, the list shows the chosen puzzle" (seed: u64) {
+  var rng = random.new(seed), player = Player.new()
+  for puzzle in catalog.puzzles() {
+    player.session.resize(some_size(edit rng))
+    _ = player.press("")
+    player.session.resize(playable_size(edit rng))
+    chosen = ui.highlighted_text(player.press(""))
+    words = chosen.words().list()
+    expect chosen.starts_with(puzzle.topic.title[..9])
+    expect words.last_items(2).join(" ") == "{puzzle.topic.group.size()} {puzzle.lane_count}"
+    _ = player.press(down)
+  }
+}
+
+// The pointer is at the picked element, under its lane's number, and the table's first row is true.
+fn Attempt.expect_board_in_view(self, picked: Size, frame: tui.Frame) {
+  rows = frame.runs().map(runs => labels_in(runs))
+  board = Board.of(rows)
+  pointer = frame.text().lines().find_where(line => line.starts_with(" >")) else panic("no pointer")
+  token = rows[pointer][0]
+  above = board.lanes[0].min_by(heading => (heading.column - token.column).abs())
+  expect token.text == @puzzle.topic.name(picked)
+  expect above?.text == ["?", "1", "2", "3", "4", "5", "6"][@digits[picked]]
+
+  if not frame.text().contains("Lane · lane") { return @expect_true_cells(board.table[..2]) }
+
+  (headings, row) = (board.table[0], board.table[1])
+  expect row.size == headings.size + 1
+  for index, cell in row[1..] {
+    product = @puzzle.topic.group.times(@member_of(row[0]), @member_of(headings[index]))
+    expect cell.text == "{@digits[product]}"
+  }
+}
+
+fn Attempt.member_of(self, lane: Label) -> Size {
+  @digits.find_where(digit => "{digit}" == lane.text) else panic("there's no lane {lane.text}")
+}
+
+test "from 40 by 10 up, the picked element and a row of the table are in view" (seed: u64) {
+  var rng = random.new(seed)
+  listed = catalog.puzzles()[rng.below(11)]
+  var attempt = Attempt.winning(listed, edit rng)
+  match rng.below(4) {
+    0 => attempt = Attempt.near_miss(listed, edit rng)
+    1 => attempt.digits[rng.below(attempt.digits.size)] = 0
+    2 => attempt.digits = List.filled(attempt.digits.size, 1)
+    else => {}
+  }
+
+  // The keys pick each element in turn, while any win collapses.
+  var player = attempt.play()
+  for picked in 0..attempt.digits.size {
+    player.session.resize(playable_size(edit rng))
+    attempt.expect_board_in_view(picked, player.press(""))
+    player.session.advance(collapse_beat)
+    _ = player.press("{down}{["w", "a", "s", "d"][rng.below(4)]}")
+  }
+
+  attempt.digits = List.filled(attempt.digits.size, 0)
+  attempt.expect_board_in_view(0, player.press("x"))
 }
