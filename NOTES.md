@@ -12,9 +12,6 @@
   judge could instead pick the two closest cells that clash, and not the first two that it finds.
 - **Should more than twelve lanes be allowed?** They are, but their colors repeat, so a block of one
   color can still be wrong. Pressing n tells the lanes apart. The game could instead start that way.
-- **How small a screen has to be playable?** Any size is accepted, but at 80 by 8 the text leaves no
-  room for the list of puzzles or the board, and a very long hint hides the board until it's closed.
-  The game could instead drop that text, or ask for a larger window.
 
 ## Rules that must always hold
 1. **A right answer always wins.** If I've sorted every element, no lane is empty, and any two lanes
@@ -49,6 +46,9 @@
   like an earlier one, and that earlier one, both in full.
 - The request to enlarge the window wraps, and is cut short if it still doesn't fit. A collapse waits
   while it shows.
+- From 40 by 10 up, the list always shows the chosen puzzle, and a built-in puzzle always shows the picked
+  element in its lane, a row of the table and all of any rejection. For that, the introduction and the
+  picture are left out, and the instructions cut short. An open hint may still cover the board.
 - On a crowded screen, the hint and the keys are cut short before a rejection is. A rejection is whole
   whenever it fits between the title and one row of keys. The title is cut short before the number of
   lanes is.

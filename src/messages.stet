@@ -8,14 +8,15 @@ import ./tile { Tile }
 
 const muted = Style { dim: true }
 
-pub fn show(game: Game, shows_hint: Bool, columns: Size) {
+// The picture and the instructions give way, so that all but the hint fits in `room` rows.
+pub fn show(game: Game, shows_hint: Bool, columns: Size, room: Int) {
   match game.verdict {
-    none => selected_element(game)
+    none => selected_element(game, room)
     some(:won(quotient)) => win(game, quotient)
     some(:rejected(clash)) => for line in rejection(game, clash) { whole_text(columns, line) }
     some(:unsorted(element)) =>
-      unfinished(game, "{game.puzzle.topic.name(element)} isn't in a lane")
-    some(:empty_lane(lane)) => unfinished(game, "lane {lane + 1} is empty")
+      unfinished(game, "{game.puzzle.topic.name(element)} isn't in a lane", columns, room)
+    some(:empty_lane(lane)) => unfinished(game, "lane {lane + 1} is empty", columns, room)
   }
 
   if shows_hint {
@@ -74,30 +75,31 @@ fn whole_text(columns: Size, runs: [Run]) {
   ui.column(height: :fixed(tui.wrap(runs, columns).size), () => ui.styled_text(runs))
 }
 
-fn unfinished(game: Game, reason: Str) {
-  selected_element(game)
-  ui.styled_text([
+fn unfinished(game: Game, reason: Str, columns: Size, room: Int) {
+  message: List<Run> = [
     headline("Not finished:", :yellow),
     Run { text: "nothing clashes so far, but {reason}." },
-  ])
+  ]
+  selected_element(game, room - tui.wrap(message, columns).size)
+  ui.styled_text(message)
 }
 
 fn headline(text: Str, color: tui.Color) -> Run {
   Run { text: "{text} ", style: Style { color, bold: true } }
 }
 
-fn selected_element(game: Game) {
+fn selected_element(game: Game, room: Int) {
   topic = game.puzzle.topic.value
   element = topic.elements[game.selected]
   ui.row(gap: 2, () => {
-    if not element.picture.is_empty() {
+    if 0 < element.picture.size <= room {
       picture(topic.elements[topic.group.identity].picture, muted)
       picture(["", "→"], muted)
       picture(element.picture, Style { bold: true })
     }
 
     // On a narrow screen, this would otherwise wrap until it left no room for the board.
-    ui.column(width: :fill, height: :at_most(3), () => {
+    ui.column(width: :fill, height: :at_most(room.clamp(0, 3)), () => {
       ui.styled_text([name_tag(game, game.selected), Run { text: " {element.meaning}" }])
       ui.text(
         "Any two lanes must multiply into a single lane: use every lane, and make each block of the table one color.",

@@ -61,9 +61,12 @@ pub fn Tile.draw(self, edit frame: Frame, area: Area) {
   width = (frame.columns - area.left).clamp(0, area.width)
   label = tui.truncate(@text, min(width, max_name_width))
   indent = (width - tui.display_width(label)) / 2
+
+  // A tall tile may run past the bottom of the frame, so its label goes in the part that shows.
+  label_row = (min(area.height, frame.rows - area.top) - 1) / 2
   for row in 0..area.height {
     style = Style { ..@style(), underline: area.is_ruled and row == area.height - 1 }
     frame.put(area.left, area.top + row, " ".repeat(width), style)
-    if row == (area.height - 1) / 2 { frame.put(area.left + indent, area.top + row, label, style) }
+    if row == label_row { frame.put(area.left + indent, area.top + row, label, style) }
   }
 }

@@ -19,6 +19,7 @@ const message_rows = 4
 
 const margin = 1
 const title_rows = 1
+const least_board_rows = 3  // a caption, the headings and one row
 const board_gap = 2
 const collapse_beat = 100ms
 
@@ -28,6 +29,13 @@ const scroll_keys: [(Char, (Int, Int)); 4] = [
   ('s', (1, 0)),
   ('d', (0, 1)),
 ]
+
+const introduction =
+  "Sort a group's elements into lanes, so that the lanes themselves can be multiplied: "
+    + "whichever members you pick from two lanes, their product lands in the same lane."
+
+// The title, a gap on each side of the introduction, the headings, one puzzle and the keys.
+const least_menu_rows = 6
 
 const menu_columns = [
   ui.TableColumn { title: "Group", width: :fill },
@@ -58,17 +66,15 @@ fn play(edit app: App, columns: Size, rows: Size) {
     game_screen(app.games[app.current], edit app.display, columns, rows)
     game_keys(edit app)
   } else {
-    menu(edit app)
+    menu(edit app, columns, rows)
   }
 }
 
-fn menu(edit app: App) {
+fn menu(edit app: App, columns: Size, rows: Size) {
+  introduction_rows = tui.wrap([Run { text: introduction }], columns).size
   ui.column(gap: 1, () => {
     ui.label("Sort the Symmetries", style: bold)
-    ui.text(
-      "Sort a group's elements into lanes, so that the lanes themselves can be multiplied: "
-        + "whichever members you pick from two lanes, their product lands in the same lane."
-    )
+    if introduction_rows <= rows - least_menu_rows { ui.text(introduction) }
     app.current = ui.table_list(
       "puzzles",
       menu_columns,
@@ -78,7 +84,7 @@ fn menu(edit app: App) {
     )
   })
 
-  key_list([("↑↓", "choose"), ("Enter", "play"), ("q", "quit")])
+  ui.styled_text(key_list([("↑↓", "choose"), ("Enter", "play"), ("q", "quit")]))
   if ui.is_pressed(:enter) {
     app.open()
     table_view.scroll_to_clash(app.games[app.current], edit app.display)
@@ -102,12 +108,15 @@ fn game_screen(game: Game, edit display: Display, columns: Size, rows: Size) {
   spare_rows = rows - title_rows - messages.rejection_rows(game, columns)
   shows_hint = display.shows_hint and spare_rows > 1
   key_rows = max(spare_rows - Int(shows_hint), 1)
+
+  keys = game_key_list(game)
+  message_room = rows - title_rows - least_board_rows - tui.wrap(keys, columns).size
   ui.row(() => {
-    ui.column(width: :fill, () => messages.show(game, shows_hint, columns))
+    ui.column(width: :fill, () => messages.show(game, shows_hint, columns, message_room))
     ui.column(height: :fixed(message_rows), () => {})  // This props the row open.
   })
 
-  ui.column(height: :at_most(key_rows), () => game_key_list(game))
+  ui.column(height: :at_most(key_rows), () => ui.styled_text(keys))
 
   if game.is_won() {
     if display.is_animating() and ui.every("collapse", collapse_beat) { display.animate() }
@@ -184,7 +193,7 @@ fn sorting_keys(edit game: Game) {
 // Lanes past the ninth are reached with the arrows.
 fn last_digit(game: Game) -> Size { min(game.puzzle.lane_count, 9) }
 
-fn game_key_list(game: Game) {
+fn game_key_list(game: Game) -> List<Run> {
   if game.is_won() {
     return key_list([
       ("Enter", "next"),
@@ -207,12 +216,12 @@ fn game_key_list(game: Game) {
 }
 
 // `ui.key_help` would list each arrow and digit by itself, which doesn't fit in 80 columns.
-fn key_list(keys: [(Text, Text)]) {
+fn key_list(keys: [(Text, Text)]) -> List<Run> {
   var runs = List<Run>()
   for (key, action) in keys {
     gap = if runs.is_empty() { "" } else { "  " }
     runs += [Run { text: "{gap}{key}", style: bold }, Run { text: " {action}", style: muted }]
   }
 
-  ui.styled_text(runs)
+  runs
 }

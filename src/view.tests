@@ -899,15 +899,18 @@ test "from 40 by 10 up, the list shows the chosen puzzle" (seed: u64) {
 
 // The pointer is at the picked element, under its lane's number, and the table's first row is true.
 fn Attempt.expect_board_in_view(self, picked: Size, frame: tui.Frame) {
-  rows = frame.runs().map(runs => labels_in(runs))
+  screen = frame.text()
+  lines = screen.lines()
+  end = lines.find_where(line => line.starts_with(" No:")) else lines.size
+  rows = frame.runs()[..end].map(runs => labels_in(runs))
   board = Board.of(rows)
-  pointer = frame.text().lines().find_where(line => line.starts_with(" >")) else panic("no pointer")
+  pointer = lines.find_where(line => line.starts_with(" >")) else panic("no pointer")
   token = rows[pointer][0]
   above = board.lanes[0].min_by(heading => (heading.column - token.column).abs())
   expect token.text == @puzzle.topic.name(picked)
   expect above?.text == ["?", "1", "2", "3", "4", "5", "6"][@digits[picked]]
 
-  if not frame.text().contains("Lane · lane") { return @expect_true_cells(board.table[..2]) }
+  if not screen.contains("Lane · lane") { return @expect_true_cells(board.table[..2]) }
 
   (headings, row) = (board.table[0], board.table[1])
   expect row.size == headings.size + 1
