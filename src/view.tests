@@ -1,7 +1,7 @@
 // A Session runs the view with no terminal.
 import random
 import ./catalog
-import ./helpers { element_named, product_of, reordered, shuffled_numbers }
+import ./helpers { cyclic_table, element_named, product_of, reordered, shuffled_numbers }
 import ./lesson
 import ./puzzle { Puzzle }
 import ./solver
@@ -946,4 +946,33 @@ test "from 40 by 10 up, the picked element and a row of the table are in view" (
 
   attempt.digits = List.filled(attempt.digits.size, 0)
   attempt.expect_board_in_view(0, player.press("x"))
+}
+
+const goal_of_game = "Any two lanes must multiply into a single lane: use every lane, and make each block of the table one color."
+const color_warning = "Colors may repeat: n tells the lanes apart."
+
+// Opens the integers mod `count`, as an instructor's file.
+fn with_integers(count: Size, lane_count: Size, size: (Int, Int)) -> Player {
+  text = "lanes: {lane_count}\n{cyclic_table(List.filled_by(count, number => "{number}"))}"
+  var player = Player { app: App.new(lesson.puzzles(text, "")), session: ui.Session.new(size) }
+  _ = player.press("\r")
+  player
+}
+
+test "with 7 or 13 lanes, the table opens with names, and the instructions warn about colors" {
+  lane_count: Size = each(7, 13)
+  var player = with_integers(2 * lane_count, lane_count, (80, 24))
+  expect player.board().table[0][..3].map(label => label.text) == ["0", "1", "2"]
+  screen = player.read_after("").replace("\n", " ")
+  expect screen.contains(goal_of_game) and screen.contains(color_warning)
+}
+
+test "with six lanes, the instructions have no warning" {
+  expect screen_after("{down.repeat(10)}\r").contains("""
+    A───B A───B e do nothing
+    F C → F C Any two lanes must multiply into a single lane: use every
+    E───D E───D lane, and make each block of the table one color.
+
+    ↑↓ pick
+    """)
 }
