@@ -1,5 +1,8 @@
+import colors
 import random
+import extra/tui
 import ./group { Group, Table }
+import ./tile
 import ./topic { Topic }
 
 pub fn element_named(topic: Topic, name: Str) -> Size {
@@ -35,4 +38,10 @@ pub fn cyclic_table(names: [Text]) -> Text {
   }
 
   text
+}
+
+// What a terminal with these colors is sent for a patch of this lane.
+pub fn patch(place: Size?, palette: colors.ColorSupport) -> Text {
+  style = tui.Style { background: tile.lane_style(place).background }
+  tui.format_runs([tui.Run { text: " ", style }], palette)
 }

@@ -1,11 +1,6 @@
 import colors
 import ./catalog
-
-// What a terminal with these colors is sent for a patch of this lane.
-fn patch(place: Size?, palette: colors.ColorSupport) -> Text {
-  style = Style { background: lane_style(place).background }
-  tui.format_runs([tui.Run { text: " ", style }], palette)
-}
+import ./helpers { patch }
 
 test "lanes 1 and 6 look different on a terminal with 16 colors, and so do 2 and 5" {
   expect patch(0, :ansi16) != patch(5, :ansi16) and patch(1, :ansi16) != patch(4, :ansi16)

@@ -1,7 +1,7 @@
 // A Session runs the view with no terminal.
 import random
 import ./catalog
-import ./helpers { cyclic_table, element_named, product_of, reordered, shuffled_numbers }
+import ./helpers { cyclic_table, element_named, patch, product_of, reordered, shuffled_numbers }
 import ./lesson
 import ./puzzle { Puzzle }
 import ./solver
@@ -975,4 +975,21 @@ test "with six lanes, the instructions have no warning" {
 
     ↑↓ pick
     """)
+}
+
+test "the warning shows exactly when two lanes can share a color, at any playable size" (
+  seed: u64,
+) {
+  var rng = random.new(seed)
+  lane_count = rng.between(1, 14)
+  patches = Set.of(List.filled_by(lane_count, lane => patch(lane, :ansi16)))
+  var player = with_integers(lane_count, lane_count, playable_size(edit rng))
+  screen = player.read_after("").replace("\n", " ")
+  expect screen.contains(color_warning) == (patches.size < lane_count)
+
+  // Where the instructions give way, the advice about colors never outlasts the warning.
+  crowded = player.read_after("\rh").replace("\n", " ")
+  if crowded.contains("one color") {
+    expect crowded.contains(color_warning) == (patches.size < lane_count)
+  }
 }
