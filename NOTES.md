@@ -10,8 +10,6 @@
 - **Must both of a rejection's cells be in view?** The message always gives both products, but in a
   table that scrolls, their cells can be too far apart to show together, as in S4 on 80 by 24. The
   judge could instead pick the two closest cells that clash, and not the first two that it finds.
-- **Should more than twelve lanes be allowed?** They are, but their colors repeat, so a block of one
-  color can still be wrong. Pressing n tells the lanes apart. The game could instead start that way.
 
 ## Rules that must always hold
 1. **A right answer always wins.** If I've sorted every element, no lane is empty, and any two lanes
@@ -38,8 +36,10 @@
 - A file's rows may come in any order, and its identity needn't be first. Names are compared exactly,
   and can't be invisible, hold control characters or begin with #. Two names can't differ only in
   invisible characters, or in how an accent was typed.
-- There's no limit on a group's size. Colors repeat after the twelfth lane, or after the sixth on a
-  terminal with 16 colors.
+- There's no limit on a group's size, or on the number of lanes. Colors repeat after the twelfth lane, or
+  after the sixth on a terminal with 16 colors. So with more than six lanes, on any terminal, the
+  instructions first say that colors may repeat and that n tells the lanes apart. The table still opens
+  with names, unless n has been pressed.
 - A name that's wider than 14 columns is cut short in the lanes and the table, but not in a rejection.
   Whatever is cut short on the board ends in an ellipsis.
 - If several names look the same once they're cut, the refusal gives the first in the heading that looks

@@ -99,14 +99,20 @@ fn selected_element(game: Game, room: Int) {
     }
 
     // On a narrow screen, this would otherwise wrap until it left no room for the board.
-    ui.column(width: :fill, height: :at_most(room.clamp(0, 3)), () => {
+    most_rows = if may_repeat_colors(game) { 4 } else { 3 }
+    ui.column(width: :fill, height: :at_most(room.clamp(0, most_rows)), () => {
       ui.styled_text([name_tag(game, game.selected), Run { text: " {element.meaning}" }])
-      ui.text(
-        "Any two lanes must multiply into a single lane: use every lane, and make each block of the table one color.",
-        style: muted,
-      )
+      ui.text(instructions(game), style: muted)
     })
   })
+}
+
+fn may_repeat_colors(game: Game) -> Bool { game.puzzle.lane_count > tile.distinct_hues }
+
+// The warning comes first, so that it isn't the part that a narrow screen cuts off.
+fn instructions(game: Game) -> Text {
+  goal = "Any two lanes must multiply into a single lane: use every lane, and make each block of the table one color."
+  if may_repeat_colors(game) { "Colors may repeat: n tells the lanes apart. {goal}" } else { goal }
 }
 
 fn picture(lines: [Text], style: Style) {

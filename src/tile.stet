@@ -5,6 +5,7 @@ import ./topic { Topic }
 // Light colors from the 256-color palette. The first few differ in brightness as well as hue. A
 // terminal with 16 colors has six bright hues, and the first six lanes each get one.
 const lane_colors: [u8; 12] = [75, 214, 157, 211, 44, 171, 228, 203, 153, 106, 224, 173]
+pub const distinct_hues = 6
 const black = 16
 const white = 231
 
