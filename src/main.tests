@@ -121,3 +121,24 @@ test "started in a small window, it asks for a larger one, and q quits" {
   _ = screen.push(Stdout.out.cut_bytes("\x1b[?1049l").0)
   expect screen.frame(0).text().trim() == "Enlarge the window to 40 by 10"
 }
+
+test "a setting can have a space before its colon" {
+  run_as_written()
+  Env.arguments.push("--check")
+  give_table("title : Two\nlanes : 1\n* e a\ne e a\na a e")
+  expect main() == 0 and Stdout.out == "Two: a group of 2 elements, into 1 lane\n"
+}
+
+test "a setting after the table is refused as a setting" {
+  run_as_written()
+  give_table("* e a\ne e a\na a e\nlanes: 2")
+  expect main() == 1
+  expect Log.lines == ["symmetries: table.txt: line 4: settings come before the table"]
+}
+
+test "an element can have a setting's name" {
+  run_as_written()
+  Env.arguments.push("--check")
+  give_table("* e lanes:\ne e lanes:\nlanes: lanes: e")
+  expect main() == 0 and Stdout.out == "table.txt: a group of 2 elements, into 2 lanes\n"
+}
