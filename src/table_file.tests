@@ -143,3 +143,27 @@ test "the first name that looks like an earlier one is reported, at the heading'
   expect refusal("title: Long\n\n{heading}")
     .starts_with("line 3: mirror_in_the_x_axis and mirror_in_the_y_axis need shortening")
 }
+
+test "however it's spaced, a setting is read before the heading, and refused anywhere after it" {
+  (key, value) = each(("title", "Week 3: signs"), ("lanes", "1 2"), ("hint", "Look."))
+  setting = "{each("", " ")}{key}{each("", " ", "\t", " \t ")}:{each("", " ")}{value}"
+  expect parse("{setting}\n{pair}") == parse("{key}: {value}\n{pair}")
+
+  for position in 1..=3 {
+    var lines = pair.lines()
+    lines.insert(position, setting)
+    expect refusal(lines.join("\n")) == "line {position + 1}: settings come before the table"
+  }
+}
+
+test "a line that begins with an element is a row, however much it looks like a setting" {
+  names: List<Text> = [
+    each(":", ":2", "e"),
+    "{each("title", "lanes", "hint")}{each("", ":", ":2")}",
+  ]
+  for order in [names, names.reversed()] { expect parse(cyclic_table(order)).names == order }
+
+  (colon, key) = (names[0], names[1])
+  expect parse("* {key} {colon}\n{key} {colon} {key}\n{colon} {key} {colon}").table.rows
+    == [[1, 0], [0, 1]]
+}
