@@ -36,6 +36,8 @@
 - A file's rows may come in any order, and its identity needn't be first. Names are compared exactly,
   and can't be invisible, hold control characters or begin with #. Two names can't differ only in
   invisible characters, or in how an accent was typed.
+- `title`, `lanes` and `hint` may have spaces or tabs before the colon. After the heading, one of them is
+  refused with its line, unless the line's first word is an element, which makes it a row.
 - There's no limit on a group's size, or on the number of lanes. Colors repeat after the twelfth lane, or
   after the sixth on a terminal with 16 colors. So with more than six lanes, on any terminal, the
   instructions first say that colors may repeat and that n tells the lanes apart. The table still opens

@@ -20,12 +20,17 @@ data Line { number: Size, text: Str, first: Str, rest: List<Str> }
 
 fn Line.refusal(self, reason: Str) -> Refusal { Refusal { reason: "line {@number}: {reason}" } }
 
+fn Line.is_known_setting(self) -> Bool {
+  (before, after) = @text.cut(':')
+  after is not none and unicode.trim(before) is "title" | "lanes" | "hint"
+}
+
 pub fn parse(text: Str) -> TableFile {
   // **No two elements look the same** at the board's 14 columns.
   claim if succeeds { look_different(result.names) }
 
   lines = content_lines(text)
-  top = lines.find_where(line => not line.first.contains(":"))
+  top = lines.find_where(line => not line.first.contains(":") and not line.is_known_setting())
     else fail Refusal { reason: "there's no table in it" }
 
   settings = read_settings(lines[..top])
@@ -140,6 +145,10 @@ fn appearance(name: Str) -> Text {
 fn read_rows(lines: [Line], elements: Map<Text, Size>) -> Table {
   var found = Map<Size, List<Size>>()
   for line in lines {
+    if not elements.has(line.first) and line.is_known_setting() {
+      fail line.refusal("settings come before the table")
+    }
+
     if line.rest.size != elements.size {
       fail line.refusal(
         "this row has {line.rest.size.with_noun("product", "products")} after its name, but the "
