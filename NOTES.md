@@ -1,15 +1,10 @@
 # Notes
 
 ## Open questions about the spec
-- **Is an unfinished sorting "rejected"?** Every rejection has to show two products, but a sorting
-  with an empty lane may have none to show, as when everything is in one lane. So a sorting is
-  rejected only when two such products exist, even if some elements are still unsorted. Otherwise,
-  the game says that it isn't finished, and what's missing.
-- **What if an instructor asks for a number of lanes that can't be won?** The file is refused, with
-  the numbers that can be.
-- **Must both of a rejection's cells be in view?** The message always gives both products, but in a
-  table that scrolls, their cells can be too far apart to show together, as in S4 on 80 by 24. The
-  judge could instead pick the two closest cells that clash, and not the first two that it finds.
+- **Is `lane : 2` a misspelled setting?** Any word can be a heading's corner, and `:` can be an element.
+  So a line with a space before its colon is a setting only if it begins with `title`, `lanes` or `hint`.
+  Any other is read as the heading, and the refusal blames the line after it. Ruling out `:` as a first
+  element would allow a better reason.
 
 ## Rules that must always hold
 1. **A right answer always wins.** If I've sorted every element, no lane is empty, and any two lanes
@@ -30,8 +25,12 @@
 
 ## Other rules
 - A sorting is only judged at Enter. Moving any element takes the verdict away, even a win.
+- A sorting is rejected whenever two products clash, even if some elements are unsorted. An unfinished
+  sorting with no clash is "Not finished", and the game says what's missing.
+- A rejection's two cells needn't be in view together, since its message gives both products.
 - Each puzzle keeps its sorting and its "solved" mark until the program ends. Nothing is saved.
 - Enter during a collapse skips to its end. After the last puzzle, it goes back to the list.
+- A file with a number of lanes that can't be won is refused, with the numbers that can be.
 - A simple group with no `lanes` setting gets one puzzle, with a lane for each element.
 - A file's rows may come in any order, and its identity needn't be first. Names are compared exactly,
   and can't be invisible, hold control characters or begin with #. Two names can't differ only in

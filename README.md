@@ -79,6 +79,9 @@ tables that are handed to the screen. They don't say how long anything takes.
 - That the screen is faithful. Tests read the lanes, both tables, the colors, the flags and the messages
   back from it, and compare them with what was typed, with the elements and the lanes shuffled.
 - The keys, against a plain version of the game.
+- That resizing never changes a game. That from 40 by 10 up, the list shows the chosen puzzle, and a
+  built-in puzzle shows all of a rejection and, with the hint closed, the picked element and a row of
+  the table.
 - Reading a file into a table, and the wording of refusals.
 - That the built-in groups match their names and pictures.
 - That a few large tables, of up to 720 elements, are checked within a minute. A group with very many
