@@ -128,8 +128,8 @@ proof fn any_member_leads(group: Group, normal: [Bool], leader: Int, member: Int
   // One coset lies within the other and is as large, so they're the same.
   prove second == first by {
     subgroup.coset_has_same_size(group, leader, normal)
-    subgroup.coset_has_same_size(group, member, normal)
-    subgroup.part_is_smaller(second, first)
+    subgroup.coset_has_same_size(group, member, normal)  // Both have the subgroup's size.
+    subgroup.part_is_smaller(second, first)  // If it left anything out, it would be smaller.
   }
 }
 
