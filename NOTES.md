@@ -5,6 +5,9 @@
   So a line with a space before its colon is a setting only if it begins with `title`, `lanes` or `hint`.
   Any other is read as the heading, and the refusal blames the line after it. Ruling out `:` as a first
   element would allow a better reason.
+- **Should long names need a wider window?** Names differ at 14 columns, but a narrow window cuts the
+  table's cells shorter still, to as little as one letter and an ellipsis at 40 columns. Pressing n shows
+  their lanes. The game could instead ask for more columns for such a file.
 
 ## Rules that must always hold
 1. **A right answer always wins.** If I've sorted every element, no lane is empty, and any two lanes
