@@ -1,13 +1,9 @@
 # Notes
 
 ## Open questions about the spec
-- **Is `lane : 2` a misspelled setting?** Any word can be a heading's corner, and `:` can be an element.
-  So a line with a space before its colon is a setting only if it begins with `title`, `lanes` or `hint`.
-  Any other is read as the heading, and the refusal blames the line after it. Ruling out `:` as a first
-  element would allow a better reason.
-- **Should long names need a wider window?** Names differ at 14 columns, but a narrow window cuts the
-  table's cells shorter still, to as little as one letter and an ellipsis at 40 columns. Pressing n shows
-  their lanes. The game could instead ask for more columns for such a file.
+- **Should a rejection come back when the help that replaced it closes?** For now it doesn't, even if
+  only the picked element changed. Enter shows it again.
+- **Should Esc only close the help?** For now it also goes back to the list, as the list of keys says.
 
 ## Rules that must always hold
 1. **A right answer always wins.** If I've sorted every element, no lane is empty, and any two lanes
@@ -25,13 +21,28 @@
 9. **I never have to guess at a rejection.** In a built-in puzzle, at any size of window, I see both of
    its products or I'm asked to enlarge the window.
 10. **Resizing is safe.** It never changes my sorting, my verdict or what I've solved.
+11. **Help tells the truth.** It says that my sorting can still be won exactly when some winning sorting
+    has each of my sorted elements in the same numbered lane. Its "must", its "can" and its reasons are true.
+12. **From any sorting, following the help leads to a win,** and takes out no more than it has to.
+13. **Undo gives back exactly the sorting that I had.**
 
 ## Other rules
-- A sorting is only judged at Enter. Moving any element takes the verdict away, even a win.
+- A sorting is only judged at Enter. Moving any element takes the verdict away, even a win, and so does
+  undoing. Help takes away a rejection or "Not finished", and while a win shows, ? does nothing.
 - A sorting is rejected whenever two products clash, even if some elements are unsorted. An unfinished
   sorting with no clash is "Not finished", and the game says what's missing.
 - A rejection's two cells needn't be in view together, since its message gives both products.
-- Each puzzle keeps its sorting and its "solved" mark until the program ends. Nothing is saved.
+- Help's step is for the picked element if that's unsorted, or else for the first unsorted one. It gives
+  the lowest lane that can still win, with "must" if no other can. Following it picks the element after
+  the one that it placed.
+- Help names the elements to take out in the puzzle's order. Among equally few, it leaves the identity in
+  place if it can, and the same sorting always gets the same answer. Taking them out picks the first.
+- Help only finds fault with the identity's lane if that's as large as a winning lane. It shows a product
+  that leaves the lane if there is one, and otherwise a conjugate that does.
+- Help closes when the sorting or the picked element changes, and at Enter or Esc. Other keys leave it open.
+- Undo picks the element that was picked before the change. A key that moved no element isn't a change,
+  and all that one x or one ? moved is a single change. The history has no limit.
+- Each puzzle keeps its sorting, its history and its "solved" mark until the program ends. Nothing is saved.
 - Enter during a collapse skips to its end. After the last puzzle, it goes back to the list.
 - A file with a number of lanes that can't be won is refused, with the numbers that can be.
 - A simple group with no `lanes` setting gets one puzzle, with a lane for each element.
@@ -40,19 +51,23 @@
   invisible characters, or in how an accent was typed.
 - `title`, `lanes` and `hint` may have spaces or tabs before the colon. After the heading, one of them is
   refused with its line, unless the line's first word is an element, which makes it a row.
+- Any other line with a space before its colon, such as `lane : 2`, is read as the heading, since any word
+  can be a corner and `:` can be an element. The refusal then blames the line after it.
 - There's no limit on a group's size, or on the number of lanes. Colors repeat after the twelfth lane, or
   after the sixth on a terminal with 16 colors. So with more than six lanes, on any terminal, the
   instructions first say that colors may repeat and that n tells the lanes apart. The table still opens
   with names, unless n has been pressed.
 - A name that's wider than 14 columns is cut short in the lanes and the table, but not in a rejection.
-  Whatever is cut short on the board ends in an ellipsis.
+  Whatever is cut short on the board ends in an ellipsis. A narrow window cuts the table's cells shorter
+  still, to as little as one letter and an ellipsis, and the game doesn't ask for more columns.
 - If several names look the same once they're cut, the refusal gives the first in the heading that looks
   like an earlier one, and that earlier one, both in full.
 - The request to enlarge the window wraps, and is cut short if it still doesn't fit. A collapse waits
   while it shows.
 - From 40 by 10 up, the list always shows the chosen puzzle, and a built-in puzzle always shows the picked
-  element in its lane, a row of the table and all of any rejection. For that, the introduction and the
-  picture are left out, and the instructions cut short. An open hint may still cover the board.
-- On a crowded screen, the hint and the keys are cut short before a rejection is. A rejection is whole
+  element in its lane, a row of the table, all of any rejection and all that a second ? would do. For
+  that, the introduction and the picture are left out, and the instructions cut short. What's wrong with
+  the identity's lane is left out unless it fits whole. An open hint may still cover the board.
+- On a crowded screen, the hint and the keys are cut short before a rejection or the help is. Each is whole
   whenever it fits between the title and one row of keys. The title is cut short before the number of
   lanes is.
