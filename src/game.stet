@@ -2,15 +2,22 @@
 import ./puzzle { Puzzle }
 import ./sorting { Sorting, Verdict }
 
+// What a change replaced. The screen copies the game at every key, so a history shares these.
+data Position { sorting: Sorting, selected: Size }
+
 pub type Game {
   pub readonly puzzle: Puzzle,
   pub readonly sorting: Sorting,
   pub readonly selected: Size = 0,
   pub readonly verdict: Verdict? = none,  // none until this sorting is checked
   pub readonly was_solved: Bool = false,
+  history: List<Frozen<Position>> = [],  // oldest first
 }
   claim @selected < @sorting.lanes.size and @sorting.lanes.size == @puzzle.topic.group.size()
   claim @sorting.lane_count == @puzzle.lane_count
+  claim every position in @history {
+    position.selected < position.sorting.lanes.size and suits(position.sorting, @puzzle)
+  }
 
   // **A verdict is never stale.** It's true of the sorting as it stands.
   claim if @verdict is some(verdict) { @sorting.deserves(@puzzle.topic.group, verdict) }
@@ -21,8 +28,22 @@ pub type Game {
   }
   claim if @verdict is some(:won(_)) { @was_solved }
 
+spec fn suits(sorting: Sorting, puzzle: Puzzle) -> Bool {
+  sorting.lanes.size == puzzle.topic.group.size() and sorting.lane_count == puzzle.lane_count
+}
+
+// **Each change is remembered once,** with the sorting and the picked element that came before it.
+spec fn Game.remembers(self, before: Game) -> Bool {
+  if @sorting == before.sorting { return @history == before.history }
+
+  @history.size == before.history.size + 1
+    and @history[..before.history.size] == before.history
+    and @history[before.history.size].sorting == before.sorting
+    and @history[before.history.size].selected == before.selected
+}
+
 pub fn Game.new(puzzle: Puzzle) -> Game {
-  claim result.puzzle == puzzle and not result.was_solved
+  claim result.puzzle == puzzle and not result.was_solved and result.history.is_empty()
 
   Game { puzzle, sorting: nothing_sorted(puzzle) }
 }
@@ -31,9 +52,15 @@ fn nothing_sorted(puzzle: Puzzle) -> Sorting {
   Sorting.new(puzzle.topic.group.size(), puzzle.lane_count)
 }
 
-pub fn Game.select_next(edit self) { @selected = (@selected + 1) % @sorting.lanes.size }
+pub fn Game.select_next(edit self) {
+  claim @sorting == old @sorting and @remembers(old self)
+
+  @selected = (@selected + 1) % @sorting.lanes.size
+}
 
 pub fn Game.select_previous(edit self) {
+  claim @sorting == old @sorting and @remembers(old self)
+
   @selected = (@selected - 1).floor_mod(@sorting.lanes.size)
 }
 
@@ -41,31 +68,67 @@ pub fn Game.select_previous(edit self) {
 pub fn Game.move_to(edit self, place: Size?) {
   require if place is some(lane) { lane < @puzzle.lane_count }
   claim @sorting.lanes == (old @sorting.lanes).with_item_at(old @selected, place)
+  claim @remembers(old self)
 
-  if @sorting.lanes[@selected] == place { return }
+  var sorting = copy @sorting
+  sorting.place(@selected, place)
+  @change_to(sorting)
+}
+
+// Every change that can be undone goes through here.
+fn Game.change_to(edit self, take sorting: Sorting) {
+  proved require suits(sorting, @puzzle)
+
+  if sorting == @sorting { return }
   @verdict = none
-  @sorting.place(@selected, place)
+  @history.push(Frozen.of(Position {
+    sorting: replace(edit @sorting, sorting),
+    selected: @selected,
+  }))
+}
+
+pub fn Game.undo(edit self) {
+  // **Undo gives back exactly the sorting that I had,** and the earlier ones are still to come.
+  claim if (old @history).last() is some(last) {
+    @sorting == last.sorting
+      and @selected == last.selected
+      and @verdict is none
+      and @history == (old @history)[..(old @history).size - 1]
+  } else {
+    identical(self, old self)
+  }
+
+  last = @history.pop() else return
+  @verdict = none
+  @sorting = last.sorting
+  @selected = last.selected
 }
 
 // The unsorted elements are to the left of the first lane.
 pub fn Game.slide_left(edit self) {
+  claim @remembers(old self)
+
   lane = @sorting.lanes[@selected] else return
   @move_to(Size.of(lane - 1))
 }
 
 pub fn Game.slide_right(edit self) {
+  claim @remembers(old self)
+
   next = if @sorting.lanes[@selected] is some(lane) { lane + 1 } else { 0 }
   if next < @puzzle.lane_count { @move_to(next) }
 }
 
 pub fn Game.start_over(edit self) {
+  claim @remembers(old self)
+
+  @change_to(nothing_sorted(@puzzle))
   @verdict = none
   @selected = 0
-  @sorting = nothing_sorted(@puzzle)
 }
 
 pub fn Game.check(edit self) {
-  claim @sorting == old @sorting and @verdict is not none
+  claim @sorting == old @sorting and @remembers(old self) and @verdict is not none
   claim @is_won() == @sorting.is_winning(@puzzle.topic.group)
   claim @was_solved == (old @was_solved or @is_won())
 

@@ -84,7 +84,7 @@ fn menu(edit app: App, columns: Size, rows: Size) {
     )
   })
 
-  ui.styled_text(key_list([("↑↓", "choose"), ("Enter", "play"), ("q", "quit")]))
+  ui.styled_text(key_list("  ", [("↑↓", "choose"), ("Enter", "play"), ("q", "quit")]))
   if ui.is_pressed(:enter) {
     app.open()
     table_view.scroll_to_clash(app.games[app.current], edit app.display)
@@ -181,6 +181,7 @@ fn sorting_keys(edit game: Game) {
   if ui.is_pressed(:left) { game.slide_left() }
   if ui.is_pressed(:right) { game.slide_right() }
   if ui.is_pressed(:char('x')) { game.start_over() }
+  if ui.is_pressed(:char('u')) { game.undo() }
 
   for number in 0..=last_digit(game) {
     if ui.is_pressed(:char(Char("0123456789"[number]))) {
@@ -193,21 +194,24 @@ fn sorting_keys(edit game: Game) {
 // Lanes past the ninth are reached with the arrows.
 fn last_digit(game: Game) -> Size { min(game.puzzle.lane_count, 9) }
 
+// Single spaces keep these to one row at 80 columns, and two at 40.
 fn game_key_list(game: Game) -> List<Run> {
   if game.is_won() {
-    return key_list([
+    return key_list(" ", [
       ("Enter", "next"),
       ("Space", "unfold or fold"),
+      ("u", "undo"),
       ("x", "play again"),
       ("Esc", "list"),
       ("q", "quit"),
     ])
   }
 
-  key_list([
+  key_list(" ", [
     ("↑↓", "pick"),
     ("←→/1-{last_digit(game)}", "sort"),
     ("Enter", "check"),
+    ("u", "undo"),
     ("h", "hint"),
     ("x", "clear"),
     ("Esc", "list"),
@@ -216,10 +220,10 @@ fn game_key_list(game: Game) -> List<Run> {
 }
 
 // `ui.key_help` would list each arrow and digit by itself, which doesn't fit in 80 columns.
-fn key_list(keys: [(Text, Text)]) -> List<Run> {
+fn key_list(spacing: Str, keys: [(Text, Text)]) -> List<Run> {
   var runs = List<Run>()
   for (key, action) in keys {
-    gap = if runs.is_empty() { "" } else { "  " }
+    gap = if runs.is_empty() { "" } else { spacing }
     runs += [Run { text: "{gap}{key}", style: bold }, Run { text: " {action}", style: muted }]
   }
 

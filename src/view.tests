@@ -504,6 +504,7 @@ table Keystroke | keys: Str {
   alternate     | "1212"
   check         | "\r"
   clear         | "x"
+  undo          | "u"
   look_around   | "hn sd"
 }
 
@@ -513,12 +514,16 @@ data PlainGame {
   selected: Size = 0,
   is_checked: Bool = false,
   was_solved: Bool = false,
+  history: List<([Size; 4], Size)> = [],
 }
 
 fn PlainGame.is_won(self) -> Bool { @is_checked and @digits is [1, 2, 1, 2] | [2, 1, 2, 1] }
 
 fn PlainGame.move_to(edit self, digit: Size) {
-  if replace(edit @digits[@selected], digit) != digit { @is_checked = false }
+  if @digits[@selected] == digit { return }
+  @history.push((@digits, @selected))
+  @digits[@selected] = digit
+  @is_checked = false
 }
 
 fn PlainGame.press(edit self, stroke: Keystroke) {
@@ -532,7 +537,13 @@ fn PlainGame.press(edit self, stroke: Keystroke) {
       @selected = (@selected + 1) % 4
     }
     :check => @is_checked = true
-    :clear => self = PlainGame { was_solved: @was_solved }
+    :clear => {
+      if @digits != [0; 4] { @history.push((@digits, @selected)) }
+      self = PlainGame { was_solved: @was_solved, history: @history }
+    }
+    :undo => if @history.pop() is some((digits, selected)) {
+      self = PlainGame { digits, selected, was_solved: @was_solved, history: @history }
+    }
     :no_such_lane | :look_around => {}
   }
 
@@ -836,6 +847,7 @@ test "resizing changes nothing, and nor does a key in a window that's too small"
     "1",
     "x",
     "x1212\r",
+    "u",
     "h",
     "n",
     " ",
@@ -992,4 +1004,48 @@ test "the warning shows exactly when two lanes can share a color, at any playabl
   if crowded.contains("one color") {
     expect crowded.contains(color_warning) == (patches.size < lane_count)
   }
+}
+
+// Opens a built-in puzzle, by its number in the list, and types these keys.
+fn in_puzzle(number: Size, keys: Str) -> Player {
+  var player = Player.new()
+  _ = player.press("{down.repeat(number - 1)}\r{keys}")
+  player
+}
+
+// The sorting as it would be typed, with 0 for an unsorted element.
+fn Player.digits(self) -> Text {
+  @game().sorting.lanes.map(place => "{(place else -1) + 1}").join("")
+}
+
+fn Player.picked(self) -> Text { @game().puzzle.topic.name(@game().selected) }
+
+test "undo goes back a change at a time, and each puzzle has its own history" {
+  var player = in_puzzle(1, "1212\r")
+  screen = player.read_after("xu")
+  expect player.digits() == "1212" and player.game().verdict is none
+  expect screen.contains("Press Enter to check") and not screen.contains("Solved!")
+
+  _ = player.press("{escape}{down}\r1{escape}{up}\ru")
+  expect player.digits() == "1210" and player.picked() == "r³"
+  start = player.read_after("uuu")
+  expect player.digits() == "0000" and player.picked() == "e"
+  expect player.read_after("u") == start
+
+  expect player.read_after(escape).contains("Turns of a square 4 2 ✓ solved")
+  _ = player.press("{down}\r")
+  expect player.digits() == "1000"
+}
+
+test "a key that moved nothing isn't a change to undo" {
+  player = in_puzzle(1, each("1{up}1u", "1{left}0u", "1{up}{right}{right}uu", "1xxuu"))
+  expect player.digits() == "0000" and player.picked() == "e"
+}
+
+test "undo takes a win away, but not the solved mark" {
+  var player = in_puzzle(1, "1212\r\r")
+  expect player.read_after("").contains("u undo")
+  screen = player.read_after("u")
+  expect screen.contains("Row · column") and screen.contains("u undo")
+  expect player.digits() == "1210" and player.read_after(escape).contains("✓ solved")
 }
