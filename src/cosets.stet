@@ -6,6 +6,7 @@ import ./subgroup { Subset, coset, holds, is_normal, is_subgroup, size_of }
 pub fn sort(group: Group, normal: Subset, lane_count: Size) -> Sorting {
   proved require is_normal(group, normal) and lane_count * size_of(normal) == group.size()
   claim result.lane_count == lane_count and result.is_winning(group)
+  claim lane_of(result, group.identity) == normal
   claim never panics
 
   var sorting = Sorting.new(group.size(), lane_count), lane: Size = 0
@@ -22,6 +23,7 @@ pub fn sort(group: Group, normal: Subset, lane_count: Size) -> Sorting {
   }
 
   proof cosets_win(group, normal, sorting, lane)
+  prove every a in 0..group.size() { lane_of(sorting, group.identity)[a] == normal[a] }
   sorting
 }
 
@@ -218,6 +220,19 @@ pub proof fn lane_is_coset(group: Group, sorting: Sorting, leader: Int) {
   } by {
     lanes_multiply(group, sorting, inverse, a, inverse, leader)
     lanes_multiply(group, sorting, leader, group.product(inverse, a), leader, group.identity)
+  }
+}
+
+pub proof fn identity_lane_decides(group: Group, first: Sorting, second: Sorting) {
+  require first.is_winning(group) and second.is_winning(group)
+  require lane_of(first, group.identity) == lane_of(second, group.identity)
+  claim first.groups_like(second)
+
+  prove every a in 0..group.size(), b in 0..group.size() {
+    lane_of(first, a)[b] == lane_of(second, a)[b]
+  } by {
+    lane_is_coset(group, first, a)
+    lane_is_coset(group, second, a)
   }
 }
 

@@ -30,6 +30,12 @@ pub fn reordered(topic: Topic, order: [Size]) -> Topic {
   Topic { title: topic.title, group, elements: order.map(element => topic.elements[element]) }
 }
 
+// The settings of some switches, which multiply by exclusive or. Every subgroup is normal.
+pub fn switches(count: Size) -> Group {
+  size = Size(1 << count)
+  Group.check(Table.new(List.filled_by(size, a => List.filled_by(size, b => Size(a ^ b)))))
+}
+
 // The text of a table in which the names add up like hours on a clock, starting from 0.
 pub fn cyclic_table(names: [Text]) -> Text {
   var text = "* {names.join(" ")}\n"

@@ -1,5 +1,5 @@
-// Finds a winning sorting. The lanes of one are always the cosets of a normal subgroup, so this
-// searches for a normal subgroup that's the size of one lane.
+// Finds winning sortings. The lanes of one are always the cosets of a normal subgroup, so this
+// searches for normal subgroups that are the size of one lane.
 import ./conjugacy { are_all_classes, with_class }
 import ./cosets
 import ./group { Group }
@@ -16,72 +16,131 @@ pub fn solve(group: Group, lane_count: Size) -> Sorting? {
   proof win_needs_goal(group, lane_count)
   if lane_count == 0 or group.size() % lane_count != 0 { return none }
 
-  var search = Search { classes: conjugacy.classes(group), size: group.size() / lane_count }
-  trivial = List.filled_by(group.size(), element => element == group.identity)
-  cosets.sort(group, try search.extend(group, trivial), lane_count)
+  goals = find_goals(group, group.size() / lane_count, :first)
+  cosets.sort(group, try goals.first(), lane_count)
 }
 
-type Search { classes: List<List<Size>>, size: Size, dead_ends: Set<Subset> = Set() }
+// Every winning sorting is one of these, apart from how its lanes are numbered.
+pub fn all_wins(group: Group, lane_count: Size) -> List<Sorting> {
+  claim are_all_wins(group, lane_count, result)
+  claim never panics except ["deep recursion"]
+  claim terminates
+
+  proof win_needs_goal(group, lane_count)
+  if lane_count == 0 or group.size() % lane_count != 0 { return [] }
+
+  goals = find_goals(group, group.size() / lane_count, :all)
+  wins = goals.map(goal => cosets.sort(group, goal, lane_count))
+  prove every other: Sorting {
+    if other.lane_count == lane_count and other.is_winning(group) {
+      any win in wins { win.groups_like(other) }
+    }
+  } by {
+    cosets.identity_lane_is_normal(group, other)
+    cosets.lanes_share_equally(group, other)
+    lane = cosets.lane_of(other, group.identity)
+    prove goals.has(lane)
+    cosets.identity_lane_decides(group, wins[goals.find(lane) else 0], other)
+  }
+
+  wins
+}
+
+pub spec fn are_all_wins(group: Group, lane_count: Int, wins: [Sorting]) -> Bool {
+  every win in wins { win.lane_count == lane_count and win.is_winning(group) }
+    and every other: Sorting {
+      if other.lane_count == lane_count and other.is_winning(group) {
+        any win in wins { win.groups_like(other) }
+      }
+    }
+}
+
+type Wanted = first | all
+
+fn find_goals(group: Group, size: Size, wanted: Wanted) -> List<Subset> {
+  claim every goal in result { is_goal(group, size, goal) }
+  claim (wanted is :first and result.size > 0) or every goal: Subset {
+    if is_goal(group, size, goal) { result.has(goal) }
+  }
+
+  var search = Search { classes: conjugacy.classes(group), size, wanted }
+  search.extend(group, List.filled_by(group.size(), element => element == group.identity))
+  search.found
+}
+
+type Search {
+  classes: List<List<Size>>,
+  size: Size,
+  wanted: Wanted,
+  found: List<Subset> = [],
+  explored: Set<Subset> = Set(),
+}
+
+fn Search.has_enough(self) -> Bool { @wanted is :first and @found.size > 0 }
 
 spec fn is_goal(group: Group, size: Int, subset: [Bool]) -> Bool {
   is_normal(group, subset) and size_of(subset) == size
 }
 
-spec fn is_dead_end(group: Group, size: Int, start: [Bool]) -> Bool {
-  every goal: Subset { not (is_goal(group, size, goal) and is_within(start, goal)) }
+// Every goal that holds `start` has been found.
+spec fn is_explored(group: Group, size: Int, found: [Subset], start: [Bool]) -> Bool {
+  every goal: Subset {
+    if is_goal(group, size, goal) and is_within(start, goal) { found.has(goal) }
+  }
 }
 
 spec fn Search.is_sound(self, group: Group) -> Bool {
   are_all_classes(group, @classes)
-    and every start in @dead_ends { is_dead_end(group, @size, start) }
+    and every goal in @found { is_goal(group, @size, goal) }
+    and every start in @explored { is_explored(group, @size, @found, start) }
 }
 
 // A normal subgroup is a union of conjugacy classes, so adding a class at a time reaches them all.
 // Each step at least doubles the subgroup, which keeps the recursion shallow.
-fn Search.extend(edit self, group: Group, normal: Subset) -> Subset? {
+fn Search.extend(edit self, group: Group, normal: Subset) {
   proved require @is_sound(group) and is_normal(group, normal)
   claim @is_sound(group) and @classes == old @classes and @size == old @size
-  claim if result is some(found) {
-    is_goal(group, @size, found)
-  } else {
-    is_dead_end(group, @size, normal)
-  }
-
+  claim @wanted == old @wanted and every goal in old @found { @found.has(goal) }
+  claim @has_enough() or is_explored(group, @size, @found, normal)
   decreases normal.size - size_of(normal)
 
   size = normal.count(is_member => is_member)
-  if size == @size { return normal }
+  proof size_has_to_divide(group, @size, @found, normal)
+  if @size % size != 0 or @explored.has(normal) { return }
 
-  proof size_has_to_divide(group, @size, normal)
-  if @size % size != 0 or @dead_ends.has(normal) { return none }
+  if size == @size {
+    @found.push(normal)
+    proof goal_is_explored(group, @size, @found, normal)
+    @explored.add(normal)
+    return
+  }
 
   for index in 0..@classes.size {
-    // A goal has to add some class, so if this rules them all out, `normal` is a dead end.
-    invariant are_ruled_out(group, @size, normal, @classes, index)
+    // A larger goal has to add some class, so once they've all been tried, `normal` is explored.
+    invariant are_tried(group, @size, @found, normal, @classes[..index])
 
     if normal[@classes[index][0]] { continue }
 
-    larger = with_class(group, normal, @classes[index])
-    if @extend(group, larger) is some(found) { return found }
+    @extend(group, with_class(group, normal, @classes[index]))
+    if @has_enough() { return }
   }
 
-  proof no_class_is_left(group, @size, normal, @classes)
-  @dead_ends.add(normal)
-  none
+  proof no_class_is_left(group, @size, @found, normal, @classes)
+  @explored.add(normal)
 }
 
-// No goal adds any of the first `count` classes to `start`.
-spec fn are_ruled_out(
+// Every goal that adds one of these classes to `start` has been found.
+spec fn are_tried(
   group: Group,
   size: Int,
+  found: [Subset],
   start: [Bool],
   classes: [List<Size>],
-  count: Int,
 ) -> Bool {
   every goal: Subset {
-    if is_goal(group, size, goal) and is_within(start, goal) {
-      every index, class in classes {
-        if index < count and class.size > 0 and holds(goal, class[0]) { holds(start, class[0]) }
+    if is_goal(group, size, goal) and is_within(start, goal) and not found.has(goal) {
+      every class in classes {
+        if class.size > 0 and holds(goal, class[0]) { holds(start, class[0]) }
       }
     }
   }
@@ -106,9 +165,10 @@ proof fn win_needs_goal(group: Group, lane_count: Size) {
   }
 }
 
-proof fn size_has_to_divide(group: Group, size: Int, normal: [Bool]) {
+proof fn size_has_to_divide(group: Group, size: Int, found: [Subset], normal: [Bool]) {
   require is_normal(group, normal)
-  claim size_of(normal) > 0 and (size % size_of(normal) == 0 or is_dead_end(group, size, normal))
+  claim size_of(normal) > 0
+  claim size % size_of(normal) == 0 or is_explored(group, size, found, normal)
 
   prove every goal: Subset {
     if is_goal(group, size, goal) and is_within(normal, goal) { size % size_of(normal) == 0 }
@@ -117,13 +177,32 @@ proof fn size_has_to_divide(group: Group, size: Int, normal: [Bool]) {
   }
 }
 
-proof fn no_class_is_left(group: Group, size: Int, normal: [Bool], classes: [List<Size>]) {
-  require is_normal(group, normal) and size_of(normal) != size and are_all_classes(group, classes)
-  require are_ruled_out(group, size, normal, classes, classes.size)
-  claim is_dead_end(group, size, normal)
+proof fn goal_is_explored(group: Group, size: Int, found: [Subset], normal: Subset) {
+  require is_goal(group, size, normal) and found.has(normal)
+  claim is_explored(group, size, found, normal)
 
   prove every goal: Subset {
     if is_goal(group, size, goal) and is_within(normal, goal) { goal == normal }
+  } by {
+    subgroup.part_is_smaller(normal, goal)
+  }
+}
+
+proof fn no_class_is_left(
+  group: Group,
+  size: Int,
+  found: [Subset],
+  normal: [Bool],
+  classes: [List<Size>],
+) {
+  require is_normal(group, normal) and size_of(normal) != size and are_all_classes(group, classes)
+  require are_tried(group, size, found, normal, classes)
+  claim is_explored(group, size, found, normal)
+
+  prove every goal: Subset {
+    if is_goal(group, size, goal) and is_within(normal, goal) and not found.has(goal) {
+      goal == normal
+    }
   } by {
     prove every class in classes {
       every member in class { goal[member] == normal[member] }

@@ -1,6 +1,6 @@
 import random
 import ./catalog
-import ./helpers { reordered, shuffled_numbers }
+import ./helpers { reordered, shuffled_numbers, switches }
 import ./shapes { Polygon }
 
 fn winnable_counts(group: Group) -> List<Size> {
@@ -50,13 +50,14 @@ fn count_wins(group: Group, sorting: Sorting, open_lanes: Size) -> Int {
   }
 }
 
-test "it gives up only where trial and error finds no win either" {
+test "it finds as many wins as trial and error does, and gives up only where there's none" {
   topics = [shapes.rectangle(), shapes.quaternions(), shapes.tetrahedron(), shapes.clock()]
   for topic in Polygon.all.map(polygon => shapes.turns_and_flips(polygon)) + topics {
     group = topic.group
     for lane_count in 1..=group.size() {
       wins = count_wins(group, Sorting.new(group.size(), lane_count), 0)
       expect (solve(group, lane_count) is none) == (wins == 0)
+      expect all_wins(group, lane_count).size == wins
     }
   }
 }
@@ -65,4 +66,11 @@ test "a square's moves have three wins in two lanes, and one in four" {
   group = shapes.turns_and_flips(:square).group
   expect count_wins(group, Sorting.new(8, 2), 0) == 3
   expect count_wins(group, Sorting.new(8, 4), 0) == 1
+}
+
+test "five switches have 155 different wins in four lanes" {
+  group = switches(5)
+  wins = all_wins(group, 4)
+  expect wins.size == 155 and Set.of(wins.map(win => win.lanes)).size == 155
+  expect wins.all(win => win.judge(group) is :won(_))
 }

@@ -64,6 +64,13 @@ pub spec fn can_be_won(group: Group, lane_count: Int) -> Bool {
   }
 }
 
+// The same elements share a lane in both, though the lanes' numbers may differ.
+pub spec fn Sorting.groups_like(self, other: Sorting) -> Bool {
+  @lanes.size == other.lanes.size and every a in 0..@lanes.size, b in 0..@lanes.size {
+    (@lanes[a] == @lanes[b]) == (other.lanes[a] == other.lanes[b])
+  }
+}
+
 // Any two lanes multiply into a single lane, as far as the elements have been sorted.
 spec fn Sorting.is_consistent(self, group: Group) -> Bool {
   rows = group.table.rows
