@@ -1,4 +1,5 @@
 // One player's work on one puzzle. This module knows nothing about the screen.
+import ./help { Help, advise }
 import ./puzzle { Puzzle }
 import ./sorting { Sorting, Verdict }
 
@@ -10,6 +11,7 @@ pub type Game {
   pub readonly sorting: Sorting,
   pub readonly selected: Size = 0,
   pub readonly verdict: Verdict? = none,  // none until this sorting is checked
+  pub readonly help: Help? = none,        // none unless it's open
   pub readonly was_solved: Bool = false,
   history: List<Frozen<Position>> = [],  // oldest first
 }
@@ -55,13 +57,20 @@ fn nothing_sorted(puzzle: Puzzle) -> Sorting {
 pub fn Game.select_next(edit self) {
   claim @sorting == old @sorting and @remembers(old self)
 
-  @selected = (@selected + 1) % @sorting.lanes.size
+  @select((@selected + 1) % @sorting.lanes.size)
 }
 
 pub fn Game.select_previous(edit self) {
   claim @sorting == old @sorting and @remembers(old self)
 
-  @selected = (@selected - 1).floor_mod(@sorting.lanes.size)
+  @select((@selected - 1).floor_mod(@sorting.lanes.size))
+}
+
+fn Game.select(edit self, element: Size) {
+  require element < @sorting.lanes.size
+
+  if element != @selected { @help = none }
+  @selected = element
 }
 
 // Moves the selected element to a lane, or back among the unsorted ones.
@@ -70,9 +79,7 @@ pub fn Game.move_to(edit self, place: Size?) {
   claim @sorting.lanes == (old @sorting.lanes).with_item_at(old @selected, place)
   claim @remembers(old self)
 
-  var sorting = copy @sorting
-  sorting.place(@selected, place)
-  @change_to(sorting)
+  @change_to(@sorting.with_placed(@selected, place))
 }
 
 // Every change that can be undone goes through here.
@@ -81,6 +88,7 @@ fn Game.change_to(edit self, take sorting: Sorting) {
 
   if sorting == @sorting { return }
   @verdict = none
+  @help = none
   @history.push(Frozen.of(Position {
     sorting: replace(edit @sorting, sorting),
     selected: @selected,
@@ -100,6 +108,7 @@ pub fn Game.undo(edit self) {
 
   last = @history.pop() else return
   @verdict = none
+  @help = none
   @sorting = last.sorting
   @selected = last.selected
 }
@@ -124,7 +133,35 @@ pub fn Game.start_over(edit self) {
 
   @change_to(nothing_sorted(@puzzle))
   @verdict = none
-  @selected = 0
+  @select(0)
+}
+
+// Opens the help, or does what it says if it's open already.
+pub fn Game.ask_for_help(edit self) {
+  claim @remembers(old self)
+
+  if @is_won() { return }
+  match copy @help {
+    none => {
+      @verdict = none
+      @help = advise(@puzzle, @sorting, @selected)
+    }
+    some(:step(step)) => {
+      @change_to(@sorting.with_placed(step.element, step.lane))
+      @select((step.element + 1) % @sorting.lanes.size)
+    }
+    some(:take_out(taken)) => {
+      @change_to(@sorting.without(taken))
+      @select(taken.find(true) else panic("help takes out at least one"))
+    }
+    some(:wins | :too_large) => {}
+  }
+}
+
+pub fn Game.close_help(edit self) {
+  claim @sorting == old @sorting and @remembers(old self)
+
+  @help = none
 }
 
 pub fn Game.check(edit self) {
@@ -132,6 +169,7 @@ pub fn Game.check(edit self) {
   claim @is_won() == @sorting.is_winning(@puzzle.topic.group)
   claim @was_solved == (old @was_solved or @is_won())
 
+  @help = none
   @verdict = @sorting.judge(@puzzle.topic.group)
   if @verdict is some(:won(_)) { @was_solved = true }
 }

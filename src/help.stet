@@ -26,10 +26,9 @@ pub fn advise(puzzle: Puzzle, sorting: Sorting, picked: Size) -> Help {
 }
 
 fn step_for(group: Group, wins: [Sorting], sorting: Sorting, element: Size) -> Step {
-  var lowest: Size? = none, tried = copy sorting
+  var lowest: Size? = none
   for lane in 0..sorting.lane_count {
-    tried.place(element, lane)
-    if nearest.obstacles(group, wins, tried).has(true) { continue }
+    if nearest.obstacles(group, wins, sorting.with_placed(element, lane)).has(true) { continue }
     if lowest is some(first) { return Step { element, lane: first, is_forced: false } }
     lowest = lane
   }

@@ -3,6 +3,7 @@ import extra/term_ui as ui
 import extra/tui { Run, Style }
 import ./game { Game }
 import ./group { Group }
+import ./help { Help, Step, max_elements }
 import ./sorting { Clash, Product }
 import ./tile { Tile }
 
@@ -11,7 +12,11 @@ const muted = Style { dim: true }
 // The picture and the instructions give way, so that all but the hint fits in `room` rows.
 pub fn show(game: Game, shows_hint: Bool, columns: Size, room: Int) {
   match game.verdict {
-    none => selected_element(game, room)
+    none => if game.help is some(help) {
+      for line in help_lines(game, help) { whole_text(columns, line) }
+    } else {
+      selected_element(game, room)
+    }
     some(:won(quotient)) => win(game, quotient)
     some(:rejected(clash)) => for line in rejection(game, clash) { whole_text(columns, line) }
     some(:unsorted(element)) =>
@@ -37,10 +42,15 @@ fn win(game: Game, quotient: Group) {
   ])
 }
 
-// How many rows the rest of the screen has to leave for a rejection.
-pub fn rejection_rows(game: Game, columns: Size) -> Int {
+// How many rows the rest of the screen has to leave for a rejection or the help.
+pub fn reserved_rows(game: Game, columns: Size) -> Int {
+  if game.help is some(help) { return rows_of(help_lines(game, help), columns) }
   some(:rejected(clash)) = game.verdict else return 0
-  rejection(game, clash).sum(line => tui.wrap(line, columns).size)
+  rows_of(rejection(game, clash), columns)
+}
+
+fn rows_of(lines: [List<Run>], columns: Size) -> Int {
+  lines.sum(line => tui.wrap(line, columns).size)
 }
 
 fn rejection(game: Game, clash: Clash) -> List<List<Run>> {
@@ -68,6 +78,53 @@ fn product_line(game: Game, product: Product) -> List<Run> {
     lane_tag(game, product.answer),
     Run { text: "." },
   ]
+}
+
+fn help_lines(game: Game, help: Help) -> List<List<Run>> {
+  match help {
+    :too_large => [
+      [headline("Sorry,", :cyan), Run { text: "help stops at {max_elements} elements." }],
+    ]
+    :wins => [[headline("Help:", :cyan), Run { text: "This wins as it is, so press Enter." }]]
+    :step(step) => step_lines(game, step)
+    :take_out(taken) => [take_out_line(game, taken)]
+  }
+}
+
+fn step_lines(game: Game, step: Step) -> List<List<Run>> {
+  [
+    [headline("Help:", :cyan), Run { text: "This can still be won." }],
+    [
+      name_in_color(game, step.element),
+      Run { text: if step.is_forced { " must go in " } else { " can go in " } },
+      Run { text: "lane {step.lane + 1}", style: tile.lane_style(step.lane) },
+      Run { text: "." },
+    ],
+    [Run { text: "Press ? again to put it there." }],
+  ]
+}
+
+// The names come last, since an instructor's puzzle may have more than the screen can hold.
+fn take_out_line(game: Game, taken: [Bool]) -> List<Run> {
+  var line: List<Run> = [
+    headline("Help:", :cyan),
+    Run { text: "This can't be won. Press ? again to take out " },
+  ]
+
+  var left = taken.count(is_taken => is_taken)
+  for element, is_taken in taken {
+    if not is_taken { continue }
+    left -= 1
+    after = match left {
+      0 => "."
+      1 => " and "
+      else => ", "
+    }
+
+    line += [name_in_color(game, element), Run { text: after }]
+  }
+
+  line
 }
 
 // On a crowded screen, layout takes rows from every paragraph that wraps. This one keeps them all.
@@ -124,6 +181,11 @@ fn name_tag(game: Game, element: Size) -> Run {
     text: " {game.puzzle.topic.name(element)} ",
     style: tile.lane_style(game.sorting.lanes[element]),
   }
+}
+
+// Unlike a tag, this has no padding, so a list of them reads as a sentence.
+fn name_in_color(game: Game, element: Size) -> Run {
+  Run { ..name_tag(game, element), text: game.puzzle.topic.name(element) }
 }
 
 // Names the lane that this element is in.

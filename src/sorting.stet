@@ -19,6 +19,23 @@ pub fn Sorting.place(edit self, element: Size, place: Size?) {
   @lanes[element] = place
 }
 
+pub fn Sorting.with_placed(self, element: Size, place: Size?) -> Sorting {
+  require element < @lanes.size
+  require if place is some(lane) { lane < @lane_count }
+
+  var placed = copy self
+  placed.place(element, place)
+  placed
+}
+
+// The same sorting, with the elements that are marked in `taken` unsorted.
+pub fn Sorting.without(self, taken: [Bool]) -> Sorting {
+  require taken.size == @lanes.size
+
+  lanes = List.filled_by(@lanes.size, at => if taken[at] { none } else { @lanes[at] })
+  Sorting { lane_count: @lane_count, lanes }
+}
+
 // Lists the elements in a lane, or the unsorted ones if it's none.
 pub fn Sorting.members(self, place: Size?) -> List<Size> {
   var members = List<Size>()

@@ -104,8 +104,9 @@ fn game_screen(game: Game, edit display: Display, columns: Size, rows: Size) {
   title_bar(game, columns)
   ui.with_size((_, board_rows) => board(game, edit display, columns, board_rows))
 
-  // The keys and the hint share the rows that a rejection leaves. The keys always get one.
-  spare_rows = rows - title_rows - messages.rejection_rows(game, columns)
+  // The keys and the hint share the rows that a rejection or the help leaves. The keys always get
+  // one.
+  spare_rows = rows - title_rows - messages.reserved_rows(game, columns)
   shows_hint = display.shows_hint and spare_rows > 1
   key_rows = max(spare_rows - Int(shows_hint), 1)
 
@@ -156,7 +157,7 @@ fn title_bar(game: Game, columns: Size) {
 fn status_of(game: Game) -> Run {
   left = game.sorting.members(none).size
   if left > 0 { return Run { text: "  {left} left to sort", style: muted } }
-  if game.verdict is not none { return Run { text: "" } }
+  if game.verdict is not none or game.help is not none { return Run { text: "" } }
   Run { text: "  Press Enter to check", style: Style { color: :yellow, bold: true } }
 }
 
@@ -172,7 +173,10 @@ fn game_keys(edit app: App) {
     app.display.shows_lane_numbers = not app.display.shows_lane_numbers
   }
 
-  if ui.is_pressed(:escape) { app.is_playing = false }
+  if ui.is_pressed(:escape) {
+    app.games[app.current].close_help()
+    app.is_playing = false
+  }
 }
 
 fn sorting_keys(edit game: Game) {
@@ -182,6 +186,7 @@ fn sorting_keys(edit game: Game) {
   if ui.is_pressed(:right) { game.slide_right() }
   if ui.is_pressed(:char('x')) { game.start_over() }
   if ui.is_pressed(:char('u')) { game.undo() }
+  if ui.is_pressed(:char('?')) { game.ask_for_help() }
 
   for number in 0..=last_digit(game) {
     if ui.is_pressed(:char(Char("0123456789"[number]))) {
@@ -211,6 +216,7 @@ fn game_key_list(game: Game) -> List<Run> {
     ("↑↓", "pick"),
     ("←→/1-{last_digit(game)}", "sort"),
     ("Enter", "check"),
+    ("?", "help"),
     ("u", "undo"),
     ("h", "hint"),
     ("x", "clear"),

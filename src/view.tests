@@ -402,7 +402,8 @@ fn labels_in(runs: [Run]) -> List<Label> {
 // Reads a screen that's wide enough for its messages not to wrap.
 fn Player.board(edit self) -> Board {
   frame = @press("")
-  Board.of(frame.runs()[..frame.rows - message_rows - 1].map(runs => labels_in(runs)))
+  key_rows = tui.wrap(game_key_list(@game()), frame.columns - 2 * margin).size
+  Board.of(frame.runs()[..frame.rows - message_rows - key_rows].map(runs => labels_in(runs)))
 }
 
 // Splits a screen's rows, from its title down, at the table's caption.
@@ -464,7 +465,7 @@ test "cells stay with their headings as a table scrolls" (seed: u64) {
   var rng = random.new(seed)
   attempt = Attempt.near_miss(catalog.puzzles()[10], edit rng)
   var player = attempt.play()
-  player.session.resize((72, 14))
+  player.session.resize((72, if player.game().is_won() { 14 } else { 15 }))  // The keys may wrap.
   for key in "wwwwwwaaaaaasdsdsdsdsdsd".chars {
     _ = player.press("{key}")
     table = player.board().table
@@ -848,6 +849,8 @@ test "resizing changes nothing, and nor does a key in a window that's too small"
     "x",
     "x1212\r",
     "u",
+    "?",
+    "?",
     "h",
     "n",
     " ",
@@ -1048,4 +1051,118 @@ test "undo takes a win away, but not the solved mark" {
   screen = player.read_after("u")
   expect screen.contains("Row · column") and screen.contains("u undo")
   expect player.digits() == "1210" and player.read_after(escape).contains("✓ solved")
+}
+
+// The screen after these keys, with its wrapped lines joined.
+fn Player.prose_after(edit self, keys: Str) -> Text { @read_after(keys).replace("\n", " ") }
+
+test "the keys give ? and u, on one row at 80 columns and on two at 40" {
+  var player = in_puzzle(11, "")
+  expect player.read_after("").lines()[23]
+    == "↑↓ pick ←→/1-6 sort Enter check ? help u undo h hint x clear Esc list q quit"
+
+  player.session.resize((40, 10))
+  expect player.read_after("").lines()[8..]
+    == ["↑↓ pick ←→/1-6 sort Enter check ? help", "u undo h hint x clear Esc list q quit"]
+}
+
+test "help gives a step, a second ? takes it, and only Enter wins" {
+  var player = in_puzzle(1, "")
+  expect player.prose_after("?").contains("can still be won. e can go in lane 1. Press ? again")
+  expect player.digits() == "0000" and not player.read_after("2").contains("Help:")
+  expect player.read_after("?").contains("r must go in lane 1.")
+  _ = player.press("?????")
+  expect player.digits() == "2121"
+
+  screen = player.read_after("?")
+  expect screen.contains("This wins as it is, so press Enter.") and player.read_after("?") == screen
+  expect not player.read_after(escape).contains("solved")
+  expect player.read_after("\r?\r").contains("Solved!")
+  expect player.read_after(escape).contains("✓ solved")
+}
+
+test "help follows whichever win the player has begun" {
+  var player = in_puzzle(5, "1212")
+  expect player.read_after("?").contains("\nf can go in lane 1.")
+  expect player.read_after("2?").contains("\nrf must go in lane 1.")
+  expect player.read_after("{down}?").contains("\nr²f must go in lane 2.")
+
+  // Once the picks wrap around to e, the step is for the first unsorted element.
+  expect player.read_after("????").contains("\nrf must go in lane 1.") and player.picked() == "e"
+  expect player.read_after("?\r").contains("Solved!") and player.digits() == "12122121"
+  expect player.picked() == "r²f"
+  _ = player.press("u")
+  expect player.digits() == "12122021" and player.picked() == "e"
+}
+
+test "help sees a dead end where nothing clashes, and undo puts back what it took out" {
+  var player = in_puzzle(7, "10001")
+  expect player.read_after("\r").contains("Not finished")
+  screen = player.read_after("?")
+  expect screen.contains("can't be won. Press ? again to take out f")
+  expect not screen.contains("Not finished") and player.digits() == "10001000"
+
+  _ = player.press("?")
+  expect player.digits() == "10000000" and player.picked() == "f"
+  _ = player.press("u")
+  expect player.digits() == "10001000" and player.picked() == "rf"
+}
+
+test "help names the fewest to take out, and spares the identity among equally few" {
+  var square = in_puzzle(7, "12341234")
+  screen = square.prose_after("?")
+  expect ["r, r², f and r³f", "r², r³, f and rf"].any(names => screen.contains("take out {names}"))
+
+  rectangle = in_puzzle(2, "1111??")
+  expect rectangle.digits() is "1100" | "1010" | "1001"
+}
+
+test "help replaces a rejection, and waits behind a request for a larger window" {
+  var player = in_puzzle(11, "623123456456")
+  expect player.read_after("\r").contains("No:")
+  screen = player.read_after("?")
+  expect screen.contains("take out e.") and not screen.contains("No:") and not screen.contains("!")
+
+  player.session.resize((40, 10))
+  expect player.prose_after("").contains("take out e.")
+  player.session.resize((20, 6))
+  _ = player.press("?u")
+  player.session.resize((80, 24))
+  expect player.read_after("") == screen
+
+  _ = player.press("?")
+  expect player.digits() == "023123456456"
+  expect player.read_after("?").contains("\ne must go in lane 1.")
+}
+
+test "while a win shows, ? does nothing" {
+  var player = in_puzzle(1, "1212\r")
+  (screen, before) = (player.read_after(""), copy player.app)
+  expect player.read_after("?") == screen and player.read_after("?") == screen
+  expect player.app == before
+}
+
+test "help closes when the sorting or the picked element changes, and at Enter or Esc" {
+  var player = in_puzzle(1, "1?")
+  keys = each(up, down, right, "0", "1", "x", "u", "\r", "{escape}\r")
+  expect not player.read_after(keys).contains("Help:")
+}
+
+test "help stays open at a key that changes neither" {
+  var player = in_puzzle(1, "?")
+  expect player.read_after(each(left, "3", "x", "u", "h", "n", " ", "wasd")).contains("Help:")
+}
+
+test "in a group of 64, following the help wins" {
+  var player = with_integers(64, 32, (80, 24))
+  expect player.read_after("{"?".repeat(128)}\r").contains("Solved!")
+  expect player.game().sorting.members(31) == [31, 63]
+}
+
+test "in a group of 65, help only says that it stops at 64, and undo works" {
+  var player = with_integers(65, 5, (80, 24))
+  screen = player.read_after("11?")
+  expect screen.contains("help stops at 64 elements.") and player.read_after("?") == screen
+  _ = player.press("u")
+  expect player.digits() == "1{"0".repeat(64)}" and player.picked() == "1"
 }
