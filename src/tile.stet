@@ -11,6 +11,9 @@ const white = 231
 
 pub const flag_style = Style { color: :numbered(white), background: :numbered(160), bold: true }
 
+// This is beside each element that help would take out.
+pub const mark = "*"
+
 // A longer name is cut short on a tile, and shown whole in messages.
 pub const max_name_width = 14
 
@@ -21,6 +24,7 @@ pub data Tile {
   is_heading: Bool = false,
   is_selected: Bool = false,
   is_flagged: Bool = false,
+  is_marked: Bool = false,
 }
 
 // A ruled area has a line along its bottom.
@@ -69,5 +73,10 @@ pub fn Tile.draw(self, edit frame: Frame, area: Area) {
     style = Style { ..@style(), underline: area.is_ruled and row == area.height - 1 }
     frame.put(area.left, area.top + row, " ".repeat(width), style)
     if row == label_row { frame.put(area.left + indent, area.top + row, label, style) }
+  }
+
+  // A name may fill its tile, and then the mark goes just outside.
+  if @is_marked {
+    frame.put(area.left + indent - 1, area.top + label_row, mark, flag_style)
   }
 }

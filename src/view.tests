@@ -271,10 +271,10 @@ fn Attempt.winning(listed: Puzzle, edit rng: random.Rng) -> Attempt {
   Attempt { puzzle, digits: solution.lanes.map(place => lanes[place else panic("unsorted")] + 1) }
 }
 
-// Types the digits, and presses Enter.
-fn Attempt.play(self) -> Player {
+// Types the digits, and then presses Enter or another key.
+fn Attempt.play(self, last_key: Str = "\r") -> Player {
   var player = Player { app: App.new([@puzzle]), session: ui.Session.new((80, 24)) }
-  _ = player.press("\r{@digits.map(digit => "{digit}").join("")}\r")
+  _ = player.press("\r{@digits.map(digit => "{digit}").join("")}{last_key}")
   player
 }
 
@@ -385,7 +385,7 @@ fn labels_in(runs: [Run]) -> List<Label> {
   var labels = List<Label>(), column: Size = 0, is_in_word = false
   for run in runs {
     for char in run.text.chars {
-      was_in_word = replace(edit is_in_word, char is not ' ' | '─' | '┊' | '>' | '!')
+      was_in_word = replace(edit is_in_word, char is not ' ' | '─' | '┊' | '>' | '!' | '*')
       if is_in_word and not was_in_word {
         labels.push(Label { text: "", style: run.style, column })
       }
@@ -916,7 +916,8 @@ test "from 40 by 10 up, the list shows the chosen puzzle" (seed: u64) {
 fn Attempt.expect_board_in_view(self, picked: Size, frame: tui.Frame) {
   screen = frame.text()
   lines = screen.lines()
-  end = lines.find_where(line => line.starts_with(" No:")) else lines.size
+  end = lines.find_where(line => line.starts_with(" No:") or line.starts_with(" Help:"))
+    else lines.size
   rows = frame.runs()[..end].map(runs => labels_in(runs))
   board = Board.of(rows)
   pointer = lines.find_where(line => line.starts_with(" >")) else panic("no pointer")
@@ -1121,10 +1122,12 @@ test "help replaces a rejection, and waits behind a request for a larger window"
   var player = in_puzzle(11, "623123456456")
   expect player.read_after("\r").contains("No:")
   screen = player.read_after("?")
-  expect screen.contains("take out e.") and not screen.contains("No:") and not screen.contains("!")
+  expect screen.contains("take out e (marked *).")
+    and not screen.contains("No:")
+    and not screen.contains("!")
 
   player.session.resize((40, 10))
-  expect player.prose_after("").contains("take out e.")
+  expect player.prose_after("").contains("take out e (marked *).")
   player.session.resize((20, 6))
   _ = player.press("?u")
   player.session.resize((80, 24))
@@ -1165,4 +1168,81 @@ test "in a group of 65, help only says that it stops at 64, and undo works" {
   expect screen.contains("help stops at 64 elements.") and player.read_after("?") == screen
   _ = player.press("u")
   expect player.digits() == "1{"0".repeat(64)}" and player.picked() == "1"
+}
+
+// A win with anything from none of its elements to all of them moved, or unsorted.
+fn Attempt.stuck(listed: Puzzle, edit rng: random.Rng) -> Attempt {
+  var attempt = Attempt.winning(listed, edit rng)
+  (count, last_digit) = ([0, 1, 3, 40][rng.below(4)], rng.between(0, listed.lane_count))
+  for _ in 0..count {
+    attempt.digits[rng.below(attempt.digits.size)] = rng.between(0, last_digit)
+  }
+
+  attempt
+}
+
+// The names that have a mark on the board.
+fn marked_names(screen: Str) -> List<Text> {
+  words = screen.cut_text("Help:").0.replace("─", " ").replace("┊", " ").words().list()
+  words.filter_map(word => word.strip_prefix("*").map(name => "{name}"))
+}
+
+// What the help has to say, to be true of what a second ? does.
+fn Attempt.promise(self) -> Text {
+  after = @play("??").game().sorting.lanes.map(place => (place else -1) + 1)
+  var taken = List<Text>()
+  for element, digit in after {
+    if digit == @digits[element] { continue }
+    name = @puzzle.topic.name(element)
+    if digit > 0 {
+      return "{name} may go in lane {digit}. Press ? again to put it there."
+    }
+
+    taken.push(name)
+  }
+
+  last = taken.pop() else return "This wins as it is, so press Enter."
+  names = if taken.is_empty() { last } else { "{taken.join(", ")} and {last}" }
+  "Press ? again to take out {names} (marked *)."
+}
+
+test "the elements that are marked are the ones that a second ? takes out" (seed: u64) {
+  var rng = random.new(seed)
+  attempt = Attempt.stuck(catalog.puzzles()[each(0..11)], edit rng)
+  var player = attempt.play("?"), taken = List<Text>()
+  marked = marked_names(player.read_after(""))
+  expect not player.read_after("?").contains("*")
+  for element, place in player.game().sorting.lanes {
+    if place is none and attempt.digits[element] > 0 {
+      taken.push(attempt.puzzle.topic.name(element))
+    }
+  }
+
+  expect marked == taken
+}
+
+test "from 40 by 10 up, help shows all that a second ? does, and the board is in view" (seed: u64) {
+  var rng = random.new(seed)
+  attempt = Attempt.stuck(catalog.puzzles()[each(0..11)], edit rng)
+  var player = attempt.play("?")
+  promise = attempt.promise()
+  for size in [(40, 10), playable_size(edit rng), (80, 24)] {
+    player.session.resize(size)
+    attempt.expect_board_in_view(0, player.press(""))
+    for _ in 0..2 {
+      screen = player.prose_after("h")
+      expect screen.replace(" must go", " may go").replace(" can go", " may go").contains(promise)
+      if size == (80, 24) {
+        expect not screen.contains("scroll") and not screen.contains("…")
+      }
+    }
+  }
+}
+
+test "the longest list of elements to take out fits on 40 by 10" {
+  var player = in_puzzle(11, "111111111111?")
+  player.session.resize((40, 10))
+  screen = player.prose_after("")
+  expect screen.contains("take out r, r², r⁴, r⁵, f, rf, r²f, r³f, r⁴f and r⁵f (marked *).")
+  expect screen.contains("q quit")
 }
