@@ -150,7 +150,7 @@ pub fn Game.ask_for_help(edit self) {
       @change_to(@sorting.with_placed(step.element, step.lane))
       @select((step.element + 1) % @sorting.lanes.size)
     }
-    some(:take_out(taken)) => {
+    some(:take_out(taken, _)) => {
       @change_to(@sorting.without(taken))
       @select(taken.find(true) else panic("help takes out at least one"))
     }

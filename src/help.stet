@@ -1,4 +1,5 @@
 // What to tell a player who's stuck, starting from their own sorting.
+import ./fault { Fault, diagnose }
 import ./group { Group }
 import ./nearest
 import ./puzzle { Puzzle }
@@ -10,7 +11,7 @@ pub const max_elements = 64
 
 pub data Step { element: Size, lane: Size, is_forced: Bool }
 
-pub type Help = too_large | wins | step(Step) | take_out(Subset)
+pub type Help = too_large | wins | step(Step) | take_out(Subset, Fault?)
 
 pub fn advise(puzzle: Puzzle, sorting: Sorting, picked: Size) -> Help {
   group = puzzle.topic.group
@@ -18,7 +19,7 @@ pub fn advise(puzzle: Puzzle, sorting: Sorting, picked: Size) -> Help {
 
   wins = solver.all_wins(group, puzzle.lane_count)
   obstacles = nearest.obstacles(group, wins, sorting)
-  if obstacles.has(true) { return :take_out(obstacles) }
+  if obstacles.has(true) { return :take_out(obstacles, diagnose(group, sorting)) }
 
   first_unsorted = sorting.lanes.find(none) else return :wins
   element = if sorting.lanes[picked] is none { picked } else { first_unsorted }

@@ -59,7 +59,7 @@ fn PlainHelp.expect_true(self, help: Help, lanes: Lanes, picked: Size) {
       expect open.has(step.lane) and open.all(place => (place else 0) >= step.lane)
       expect step.is_forced == (open.size == 1)
     }
-    :take_out(taken) => {
+    :take_out(taken, _) => {
       identity = @puzzle.topic.group.identity
       best = ways.filter(way => way.count(is_out => is_out) == fewest)
       expect fewest > 0 and best.has(taken)

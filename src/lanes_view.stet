@@ -57,7 +57,7 @@ pub fn draw(edit frame: Frame, game: Game) {
     for element in first_element..min(element_count, first_element + frame.rows) {
       top = heading_rows + element - first_element
       if column_of(game, element) == column {
-        is_marked = game.help is some(:take_out(taken)) and taken[element]
+        is_marked = game.help is some(:take_out(taken, _)) and taken[element]
         token = Tile { text: game.puzzle.topic.name(element), lane: place, is_marked }
         token.draw(edit frame, Area { left, top, width: lane_width })
       } else if place is some(lane) {

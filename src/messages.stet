@@ -1,6 +1,7 @@
 // What the game says below the lanes and the table.
 import extra/term_ui as ui
 import extra/tui { Run, Style }
+import ./fault { Fault }
 import ./game { Game }
 import ./group { Group }
 import ./help { Help, Step, max_elements }
@@ -9,11 +10,12 @@ import ./tile { Tile }
 
 const muted = Style { dim: true }
 
-// The picture and the instructions give way, so that all but the hint fits in `room` rows.
+// The picture, the instructions and a lane's fault give way, so that all but the hint fits in
+// `room` rows.
 pub fn show(game: Game, shows_hint: Bool, columns: Size, room: Int) {
   match game.verdict {
     none => if game.help is some(help) {
-      for line in help_lines(game, help) { whole_text(columns, line) }
+      for line in help_lines(game, help, columns, room) { whole_text(columns, line) }
     } else {
       selected_element(game, room)
     }
@@ -43,8 +45,11 @@ fn win(game: Game, quotient: Group) {
 }
 
 // How many rows the rest of the screen has to leave for a rejection or the help.
-pub fn reserved_rows(game: Game, columns: Size) -> Int {
-  if game.help is some(help) { return rows_of(help_lines(game, help), columns) }
+pub fn reserved_rows(game: Game, columns: Size, room: Int) -> Int {
+  if game.help is some(help) {
+    return rows_of(help_lines(game, help, columns, room), columns)
+  }
+
   some(:rejected(clash)) = game.verdict else return 0
   rows_of(rejection(game, clash), columns)
 }
@@ -80,14 +85,18 @@ fn product_line(game: Game, product: Product) -> List<Run> {
   ]
 }
 
-fn help_lines(game: Game, help: Help) -> List<List<Run>> {
+fn help_lines(game: Game, help: Help, columns: Size, room: Int) -> List<List<Run>> {
   match help {
     :too_large => [
       [headline("Sorry,", :cyan), Run { text: "help stops at {max_elements} elements." }],
     ]
     :wins => [[headline("Help:", :cyan), Run { text: "This wins as it is, so press Enter." }]]
     :step(step) => step_lines(game, step)
-    :take_out(taken) => [take_out_line(game, taken)]
+    :take_out(taken, none) => [take_out_line(game, taken)]
+    :take_out(taken, some(fault)) => {
+      lines: List<List<Run>> = [take_out_line(game, taken), fault_line(game, fault)]
+      if rows_of(lines, columns) <= room { lines } else { lines[..1] }
+    }
   }
 }
 
@@ -97,7 +106,7 @@ fn step_lines(game: Game, step: Step) -> List<List<Run>> {
     [
       name_in_color(game, step.element),
       Run { text: if step.is_forced { " must go in " } else { " can go in " } },
-      Run { text: "lane {step.lane + 1}", style: tile.lane_style(step.lane) },
+      lane_in_color("lane", step.lane),
       Run { text: "." },
     ],
     [Run { text: "Press ? again to put it there." }],
@@ -125,6 +134,27 @@ fn take_out_line(game: Game, taken: [Bool]) -> List<Run> {
   }
 
   line
+}
+
+fn fault_line(game: Game, fault: Fault) -> List<Run> {
+  topic = game.puzzle.topic.value
+  lane = lane_in_color("Lane", game.sorting.lanes[topic.group.identity])
+  match fault {
+    :not_subgroup(product) => {
+      (a, b) = (topic.name(product.left), topic.name(product.right))
+      members = if product.left == product.right { "{a} is" } else { "{a} and {b} are" }
+      equation = "{a}·{b} = {topic.name(product.answer)}"
+      [lane, Run { text: " isn't a subgroup: {members} in it, but {equation} isn't." }]
+    }
+    :not_normal(member, by, conjugate) => {
+      (h, g) = (topic.name(member), topic.name(by))
+
+      // Without brackets, the inverse of rf would read as r times the inverse of f.
+      inverse = if g.char_count() == 1 { "{g}⁻¹" } else { "({g})⁻¹" }
+      equation = "{g}·{h}·{inverse} = {topic.name(conjugate)}"
+      [lane, Run { text: " is a subgroup that isn't normal: {h} is in it, but {equation} isn't." }]
+    }
+  }
 }
 
 // On a crowded screen, layout takes rows from every paragraph that wraps. This one keeps them all.
@@ -186,6 +216,10 @@ fn name_tag(game: Game, element: Size) -> Run {
 // Unlike a tag, this has no padding, so a list of them reads as a sentence.
 fn name_in_color(game: Game, element: Size) -> Run {
   Run { ..name_tag(game, element), text: game.puzzle.topic.name(element) }
+}
+
+fn lane_in_color(word: Str, place: Size?) -> Run {
+  Run { text: "{word} {Tile.of_lane(place).text}", style: tile.lane_style(place) }
 }
 
 // Names the lane that this element is in.

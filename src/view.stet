@@ -104,14 +104,15 @@ fn game_screen(game: Game, edit display: Display, columns: Size, rows: Size) {
   title_bar(game, columns)
   ui.with_size((_, board_rows) => board(game, edit display, columns, board_rows))
 
+  keys = game_key_list(game)
+  message_room = rows - title_rows - least_board_rows - tui.wrap(keys, columns).size
+
   // The keys and the hint share the rows that a rejection or the help leaves. The keys always get
   // one.
-  spare_rows = rows - title_rows - messages.reserved_rows(game, columns)
+  spare_rows = rows - title_rows - messages.reserved_rows(game, columns, message_room)
   shows_hint = display.shows_hint and spare_rows > 1
   key_rows = max(spare_rows - Int(shows_hint), 1)
 
-  keys = game_key_list(game)
-  message_room = rows - title_rows - least_board_rows - tui.wrap(keys, columns).size
   ui.row(() => {
     ui.column(width: :fill, () => messages.show(game, shows_hint, columns, message_room))
     ui.column(height: :fixed(message_rows), () => {})  // This props the row open.
