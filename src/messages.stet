@@ -125,7 +125,7 @@ fn take_out_line(game: Game, taken: [Bool]) -> List<Run> {
     if not is_taken { continue }
     left -= 1
     after = match left {
-      0 => " (marked {tile.mark})."
+      0 => " (starred)."
       1 => " and "
       else => ", "
     }

@@ -11,9 +11,6 @@ const white = 231
 
 pub const flag_style = Style { color: :numbered(white), background: :numbered(160), bold: true }
 
-// This is beside each element that help would take out.
-pub const mark = "*"
-
 // A longer name is cut short on a tile, and shown whole in messages.
 pub const max_name_width = 14
 
@@ -24,7 +21,7 @@ pub data Tile {
   is_heading: Bool = false,
   is_selected: Bool = false,
   is_flagged: Bool = false,
-  is_marked: Bool = false,
+  is_marked: Bool = false,  // with a star, which needs no color
 }
 
 // A ruled area has a line along its bottom.
@@ -77,6 +74,6 @@ pub fn Tile.draw(self, edit frame: Frame, area: Area) {
 
   // A name may fill its tile, and then the mark goes just outside.
   if @is_marked {
-    frame.put(area.left + indent - 1, area.top + label_row, mark, flag_style)
+    frame.put(area.left + indent - 1, area.top + label_row, "*", flag_style)
   }
 }

@@ -1122,12 +1122,12 @@ test "help replaces a rejection, and waits behind a request for a larger window"
   var player = in_puzzle(11, "623123456456")
   expect player.read_after("\r").contains("No:")
   screen = player.read_after("?")
-  expect screen.contains("take out e (marked *).")
+  expect screen.contains("take out e (starred).")
     and not screen.contains("No:")
     and not screen.contains("!")
 
   player.session.resize((40, 10))
-  expect player.prose_after("").contains("take out e (marked *).")
+  expect player.prose_after("").contains("take out e (starred).")
   player.session.resize((20, 6))
   _ = player.press("?u")
   player.session.resize((80, 24))
@@ -1203,7 +1203,7 @@ fn Attempt.promise(self) -> Text {
 
   last = taken.pop() else return "This wins as it is, so press Enter."
   names = if taken.is_empty() { last } else { "{taken.join(", ")} and {last}" }
-  "Press ? again to take out {names} (marked *)."
+  "Press ? again to take out {names} (starred)."
 }
 
 test "the elements that are marked are the ones that a second ? takes out" (seed: u64) {
@@ -1243,7 +1243,7 @@ test "the longest list of elements to take out fits on 40 by 10" {
   var player = in_puzzle(11, "111111111111?")
   player.session.resize((40, 10))
   screen = player.prose_after("")
-  expect screen.contains("take out r, r², r⁴, r⁵, f, rf, r²f, r³f, r⁴f and r⁵f (marked *).")
+  expect screen.contains("take out r, r², r⁴, r⁵, f, rf, r²f, r³f, r⁴f and r⁵f (starred).")
   expect screen.contains("q quit")
 }
 
@@ -1256,7 +1256,7 @@ test "help shows that the identity's lane is a subgroup that isn't normal" {
 test "help shows that the identity's lane isn't a subgroup" {
   var player = in_puzzle(4, "1101")
   expect player.read_after("?").contains("""
-    Help: This can't be won. Press ? again to take out f (marked *).
+    Help: This can't be won. Press ? again to take out f (starred).
     Lane 1 isn't a subgroup: r is in it, but r·r = r² isn't.
     """)
 }
