@@ -10,7 +10,7 @@ pub type Fault = not_subgroup(Product) | not_normal(member: Size, by: Size, conj
 pub spec fn is_diagnosis(group: Group, sorting: Sorting, fault: Fault?) -> Bool {
   lane = lane_of(sorting, group.identity)
   is_full = sorting.lanes.get(group.identity) is some(some(_))
-    and size_of(lane) * sorting.lane_count == group.size()
+    and size_of(lane) == group.size() / sorting.lane_count
 
   if fault is some(found) {
     is_full and has_fault(group, lane, found)
@@ -39,12 +39,20 @@ pub fn diagnose(group: Group, sorting: Sorting) -> Fault? {
 
   number = try sorting.lanes[group.identity]
   lane = sorting.lanes.map(place => place == number)
+  prove lane == lane_of(sorting, group.identity)
   if lane.count(is_member => is_member) != group.size() / sorting.lane_count { return none }
   stray_product(group, lane) else stray_conjugate(group, lane)
 }
 
 fn stray_product(group: Group, lane: [Bool]) -> Fault? {
+  proved require lane.size == group.size() and lane[group.identity]
+  claim if result is some(fault) { has_fault(group, lane, fault) } else { is_subgroup(group, lane) }
+
   for left in 0..group.size() {
+    invariant every a in 0..left, b in 0..group.size() {
+      if lane[a] and lane[b] { lane[group.product(a, b)] }
+    }
+
     for right in 0..group.size() {
       answer = group.times(left, right)
       if lane[left] and lane[right] and not lane[answer] {
@@ -57,7 +65,14 @@ fn stray_product(group: Group, lane: [Bool]) -> Fault? {
 }
 
 fn stray_conjugate(group: Group, lane: [Bool]) -> Fault? {
+  proved require is_subgroup(group, lane)
+  claim if result is some(fault) { has_fault(group, lane, fault) } else { is_normal(group, lane) }
+
   for by in 0..group.size() {
+    invariant every a in 0..group.size(), b in 0..by {
+      if lane[a] { lane[group.conjugate(a, b)] }
+    }
+
     inverse = group.inverse(by)
     for member in 0..group.size() {
       conjugate = group.times(group.times(by, member), inverse)

@@ -10,21 +10,21 @@ pub spec fn is_matching(columns: [Size], count: Int) -> Bool {
     and columns.all_distinct(column => column)
 }
 
-pub spec fn is_square(weights: [List<Size>]) -> Bool {
+pub spec fn is_square(weights: [List<u8>]) -> Bool {
   every row in weights { row.size == weights.size }
 }
 
 // The weights that are chosen in the first `count` rows.
-pub spec fn total(weights: [List<Size>], columns: [Size], count: Int) -> Int {
+pub spec fn total(weights: [List<u8>], columns: [Size], count: Int) -> Int {
   if count <= 0 { return 0 }
   total(weights, columns, count - 1) + weight_at(weights, count - 1, columns.get(count - 1) else 0)
 }
 
-pub spec fn weight_at(weights: [List<Size>], row: Int, column: Int) -> Int {
+pub spec fn weight_at(weights: [List<u8>], row: Int, column: Int) -> Int {
   if 0 <= row < weights.size and 0 <= column < weights[row].size { weights[row][column] } else { 0 }
 }
 
-pub spec fn is_heaviest(weights: [List<Size>], columns: [Size]) -> Bool {
+pub spec fn is_heaviest(weights: [List<u8>], columns: [Size]) -> Bool {
   count = weights.size
   is_matching(columns, count) and every other: List<Size> {
     if is_matching(other, count) {
@@ -33,9 +33,10 @@ pub spec fn is_heaviest(weights: [List<Size>], columns: [Size]) -> Bool {
   }
 }
 
-pub fn heaviest(weights: [List<Size>]) -> List<Size> {
+pub fn heaviest(weights: [List<u8>]) -> List<Size> {
   proved require is_square(weights)
   claim is_heaviest(weights, result)
+  claim never panics
   claim terminates
 
   var columns = List.filled_by(weights.size, row => Size(row))
@@ -65,16 +66,17 @@ pub fn heaviest(weights: [List<Size>]) -> List<Size> {
 }
 
 // The column's best row, if that beats the one that it has by more than a raise in price.
-fn better_row(weights: [List<Size>], prices: [Int], row: Size, column: Size) -> Size? {
+fn better_row(weights: [List<u8>], prices: [Int], row: Size, column: Size) -> Size? {
   proved require is_square(weights) and prices.size == weights.size
   proved require row < weights.size and column < weights.size
+  proved require every price in prices { 0 <= price <= highest_price(weights) }
   claim (result is none) == is_within(weights, prices, row, column, 1)
   claim if result is some(best) {
     best < weights.size and is_within(weights, prices, best, column, 0)
   }
 
   profits = List.filled_by(weights.size, other => {
-    weights[other][column] * (weights.size + 1) - prices[other]
+    Int(weights[other][column]) * (weights.size + 1) - prices[other]
   })
 
   prove every other in 0..weights.size { profits[other] == profit(weights, prices, other, column) }
@@ -84,11 +86,11 @@ fn better_row(weights: [List<Size>], prices: [Int], row: Size, column: Size) -> 
 
 // Each column may settle for 1 less than its best. Weights are scaled up so that all of those
 // shortfalls together are less than one unit of weight.
-spec fn profit(weights: [List<Size>], prices: [Int], row: Int, column: Int) -> Int {
+spec fn profit(weights: [List<u8>], prices: [Int], row: Int, column: Int) -> Int {
   worth(weights, row, column) - (prices.get(row) else 0)
 }
 
-spec fn worth(weights: [List<Size>], row: Int, column: Int) -> Int {
+spec fn worth(weights: [List<u8>], row: Int, column: Int) -> Int {
   opaque
 
   claim 0 <= result < highest_price(weights)
@@ -97,17 +99,17 @@ spec fn worth(weights: [List<Size>], row: Int, column: Int) -> Int {
 }
 
 // No row would bring this column more than `slack` above what `row` does.
-spec fn is_within(weights: [List<Size>], prices: [Int], row: Int, column: Int, slack: Int) -> Bool {
+spec fn is_within(weights: [List<u8>], prices: [Int], row: Int, column: Int, slack: Int) -> Bool {
   every other in 0..weights.size {
     profit(weights, prices, other, column) <= profit(weights, prices, row, column) + slack
   }
 }
 
 // A column that bids always holds a row that's still free of charge, so no price passes this.
-spec fn highest_price(weights: [List<Size>]) -> Int { (1 << 57) * (weights.size + 1) }
+spec fn highest_price(weights: [List<u8>]) -> Int { 256 * (weights.size + 1) }
 
 // The first `done` rows, and any that have been bid for, are held by columns that are content.
-spec fn is_auction(weights: [List<Size>], prices: [Int], columns: [Size], done: Int) -> Bool {
+spec fn is_auction(weights: [List<u8>], prices: [Int], columns: [Size], done: Int) -> Bool {
   is_matching(columns, weights.size)
     and prices.size == weights.size
     and every price in prices { 0 <= price <= highest_price(weights) }
@@ -117,7 +119,7 @@ spec fn is_auction(weights: [List<Size>], prices: [Int], columns: [Size], done: 
 }
 
 proof fn bid_keeps_auction(
-  weights: [List<Size>],
+  weights: [List<u8>],
   prices: [Int],
   columns: [Size],
   row: Size,
@@ -141,12 +143,12 @@ proof fn bid_keeps_auction(
 }
 
 // What a column makes from the row that it holds.
-spec fn income(weights: [List<Size>], prices: [Int], columns: [Size], column: Size) -> Int {
+spec fn income(weights: [List<u8>], prices: [Int], columns: [Size], column: Size) -> Int {
   profit(weights, prices, columns.find(column) else 0, column)
 }
 
 // Any matching pays each price once and has each column once, so only the shortfalls can differ.
-proof fn content_is_heaviest(weights: [List<Size>], prices: [Int], columns: [Size], other: [Size]) {
+proof fn content_is_heaviest(weights: [List<u8>], prices: [Int], columns: [Size], other: [Size]) {
   require is_auction(weights, prices, columns, weights.size) and is_matching(other, weights.size)
   claim total(weights, other, weights.size) <= total(weights, columns, weights.size)
 
@@ -159,7 +161,7 @@ proof fn content_is_heaviest(weights: [List<Size>], prices: [Int], columns: [Siz
 }
 
 proof fn add_up_rows(
-  weights: [List<Size>],
+  weights: [List<u8>],
   prices: [Int],
   columns: [Size],
   other: [Size],

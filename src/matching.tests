@@ -9,10 +9,10 @@ test heaviest {
 }
 
 // Tries every way of giving these rows the columns that are still free.
-fn best_total(rows: [List<Size>], free: [Size]) -> Int {
+fn best_total(rows: [List<u8>], free: [Size]) -> Int {
   [first, ..] = rows else return 0
   totals = free.map(column => {
-    first[column] + best_total(rows[1..], free.filter(other => other != column))
+    Int(first[column]) + best_total(rows[1..], free.filter(other => other != column))
   })
 
   totals.max() else panic("there's a column for each row")
@@ -21,8 +21,8 @@ fn best_total(rows: [List<Size>], free: [Size]) -> Int {
 test "no matching is heavier, even where most weights are tied" (seed: u64) {
   var rng = random.new(seed)
   (count, limit) = (rng.between(1, 6), rng.between(1, 9))
-  weights = List.filled_by(count, _ => List.filled_by(count, _ => Size(rng.below(limit))))
+  weights = List.filled_by(count, _ => List.filled_by(count, _ => u8(rng.below(limit))))
   (columns, all) = (heaviest(weights), List.filled_by(count, column => Size(column)))
   expect columns.sorted() == all
-  expect all.sum(row => weights[row][columns[row]]) == best_total(weights, all)
+  expect all.sum(row => Int(weights[row][columns[row]])) == best_total(weights, all)
 }
