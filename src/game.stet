@@ -1,5 +1,5 @@
 // One player's work on one puzzle. This module knows nothing about the screen.
-import ./help { Help, advise }
+import ./help { Help, advise, can_still_be_won, without }
 import ./puzzle { Puzzle }
 import ./sorting { Sorting, Verdict }
 
@@ -23,6 +23,11 @@ pub type Game {
 
   // **A verdict is never stale.** It's true of the sorting as it stands.
   claim if @verdict is some(verdict) { @sorting.deserves(@puzzle.topic.group, verdict) }
+
+  // **Help tells the truth** about the sorting and the picked element, as they stand.
+  claim if @help is some(help) {
+    help.is_true(@puzzle.topic.group, @sorting, @selected) and @verdict is none
+  }
 
   // **Only a win marks a puzzle as solved,** and nothing takes the mark away.
   claim every method {
@@ -139,6 +144,20 @@ pub fn Game.start_over(edit self) {
 // Opens the help, or does what it says if it's open already.
 pub fn Game.ask_for_help(edit self) {
   claim @remembers(old self)
+  claim if (old self).is_won() { identical(self, old self) } else { @has_followed(old self) }
+
+  // **Following the help leads to a win,** and takes nothing out of a sorting that can still be
+  // won.
+  claim if old @help is some(help) and help is not :too_large {
+    @sorting.is_winning(@puzzle.topic.group) or @steps_to_win() < (old self).steps_to_win()
+  }
+
+  claim if (old self).is_winnable() {
+    every element, place in old @sorting.lanes { place is none or @sorting.lanes[element] == place }
+  }
+
+  claim never panics except ["deep recursion"]
+  claim terminates
 
   if @is_won() { return }
   match copy @help {
@@ -152,9 +171,35 @@ pub fn Game.ask_for_help(edit self) {
     }
     some(:take_out(taken, _)) => {
       @change_to(@sorting.without(taken))
+      prove @sorting.lanes == without(old @sorting.lanes, taken)
       @select(taken.find(true) else panic("help takes out at least one"))
     }
     some(:wins | :too_large) => {}
+  }
+}
+
+spec fn Game.has_followed(self, before: Game) -> Bool {
+  lanes = before.sorting.lanes
+  match before.help {
+    none => @help is not none and @sorting == before.sorting and @selected == before.selected
+    some(:step(step)) => @sorting.lanes == lanes.with_item_at(step.element, some(step.lane))
+      and @selected == (step.element + 1) % lanes.size
+    some(:take_out(taken, _)) =>
+      @sorting.lanes == without(lanes, taken) and taken.find(true) == some(@selected)
+    some(:wins | :too_large) => identical(self, before)
+  }
+}
+
+spec fn Game.is_winnable(self) -> Bool {
+  can_still_be_won(@puzzle.topic.group, @sorting.lane_count, @sorting.lanes)
+}
+
+// At most how many more times the help has to be followed.
+spec fn Game.steps_to_win(self) -> Int {
+  if @is_winnable() {
+    @sorting.lanes.count(place => place is none)
+  } else {
+    @sorting.lanes.size + 1
   }
 }
 
