@@ -506,6 +506,8 @@ table Keystroke | keys: Str {
   check         | "\r"
   clear         | "x"
   undo          | "u"
+  ask           | "?"
+  ask_twice     | "??"
   look_around   | "hn sd"
 }
 
@@ -514,34 +516,73 @@ data PlainGame {
   digits: [Size; 4] = [0; 4],
   selected: Size = 0,
   is_checked: Bool = false,
+  shows_help: Bool = false,
   was_solved: Bool = false,
   history: List<([Size; 4], Size)> = [],
 }
 
 fn PlainGame.is_won(self) -> Bool { @is_checked and @digits is [1, 2, 1, 2] | [2, 1, 2, 1] }
 
-fn PlainGame.move_to(edit self, digit: Size) {
-  if @digits[@selected] == digit { return }
+fn PlainGame.change_to(edit self, digits: [Size; 4]) {
+  if @digits == digits { return }
   @history.push((@digits, @selected))
-  @digits[@selected] = digit
+  (@digits, @is_checked, @shows_help) = (digits, false, false)
+}
+
+fn PlainGame.move_to(edit self, digit: Size) {
+  var digits = copy @digits
+  digits[@selected] = digit
+  @change_to(digits)
+}
+
+fn PlainGame.pick(edit self, element: Size) {
+  if replace(edit @selected, element % 4) != element % 4 { @shows_help = false }
+}
+
+fn PlainGame.misplaced(self, win: [Size]) -> List<Size> {
+  [Size(0), 1, 2, 3].filter(at => @digits[at] != 0 and @digits[at] != win[at])
+}
+
+fn PlainGame.ask(edit self) {
+  if @is_won() { return }
   @is_checked = false
+  if not replace(edit @shows_help, true) { return }
+
+  // Any other tie goes to the first of these.
+  wins: [[Size; 4]; 2] = [[1, 2, 1, 2], [2, 1, 2, 1]]
+  ranked = wins.sorted_by(win => (@misplaced(win).size, @misplaced(win).has(0)))
+  taken = @misplaced(ranked[0])
+  var digits = copy @digits
+  if taken.first() is some(first) {
+    for element in taken { digits[element] = 0 }
+    @change_to(digits)
+    @pick(first)
+  } else if digits.find(0) is some(first) {
+    element = if digits[@selected] == 0 { @selected } else { first }
+    open = wins.filter(win => @misplaced(win).is_empty()).map(win => win[element])
+    digits[element] = open.min() else panic("no win is left")
+    @change_to(digits)
+    @pick(element + 1)
+  }
 }
 
 fn PlainGame.press(edit self, stroke: Keystroke) {
   match stroke {
-    :previous => @selected = (@selected + 3) % 4
-    :next => @selected = (@selected + 1) % 4
+    :previous => @pick(@selected + 3)
+    :next => @pick(@selected + 1)
     :slide_left => @move_to(max(@digits[@selected] - 1, 0))
     :slide_right => @move_to(min(@digits[@selected] + 1, 2))
     :unsort | :first_lane | :second_lane | :alternate => for key in stroke.keys.bytes {
       @move_to(Size(key - '0'))
-      @selected = (@selected + 1) % 4
+      @pick(@selected + 1)
     }
-    :check => @is_checked = true
+    :check => (@is_checked, @shows_help) = (true, false)
     :clear => {
-      if @digits != [0; 4] { @history.push((@digits, @selected)) }
-      self = PlainGame { was_solved: @was_solved, history: @history }
+      @change_to([0; 4])
+      @pick(0)
+      @is_checked = false
     }
+    :ask | :ask_twice => for _ in stroke.keys.bytes { @ask() }
     :undo => if @history.pop() is some((digits, selected)) {
       self = PlainGame { digits, selected, was_solved: @was_solved, history: @history }
     }
@@ -562,6 +603,7 @@ test "any keys do what they do in a plain version of the game" (strokes: List<Ke
     expect player.game().sorting.lanes == plain.digits.map(digit => Size.of(digit - 1))
     expect player.game().selected == plain.selected
     expect screen.contains("Solved!") == plain.is_won()
+    expect screen.contains("Help:") == plain.shows_help
     expect ["Solved!", "No:", "Not finished:"].any(word => screen.contains(word))
       == plain.is_checked
   }
