@@ -39,6 +39,7 @@
   place if it can, and the same sorting always gets the same answer. Taking them out picks the first.
 - Help only finds fault with the identity's lane if that's as large as a winning lane. It shows a product
   that leaves the lane if there is one, and otherwise a conjugate that does.
+- In a conjugate, an inverse has brackets if its name is longer than one character, as in (rf)⁻¹.
 - Help closes when the sorting or the picked element changes, and at Enter or Esc. Other keys leave it open.
 - Undo picks the element that was picked before the change. A key that moved no element isn't a change,
   and all that one x or one ? moved is a single change. The history has no limit.
@@ -69,5 +70,6 @@
   that, the introduction and the picture are left out, and the instructions cut short. What's wrong with
   the identity's lane is left out unless it fits whole. An open hint may still cover the board.
 - On a crowded screen, the hint and the keys are cut short before a rejection or the help is. Each is whole
-  whenever it fits between the title and one row of keys. The title is cut short before the number of
+  whenever it fits between the title and one row of keys. An instructor's puzzle may have more names to
+  take out than fit, and a second ? still takes them all. The title is cut short before the number of
   lanes is.

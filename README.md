@@ -17,6 +17,8 @@ into the lanes' own. If you're wrong, you see two products that show why.
 | 1 to 9 | Put it in that lane, and pick the next. 0 makes it unsorted |
 | Enter | Check the sorting, even a partial one. After a win, go on to the next puzzle |
 | Space | After a win, unfold the table or fold it again |
+| ? | Get help that starts from your own sorting. Press it again to do what the help says |
+| u | Undo the last change to this puzzle's sorting |
 | h | Show or hide a hint |
 | n | Show lane numbers in the table, so that you can play without colors |
 | w a s d | Scroll a table that doesn't fit |
@@ -24,6 +26,11 @@ into the lanes' own. If you're wrong, you see two products that show why.
 | Esc, q | Go back to the list, or quit |
 
 A cell is its row times its column. For the shapes, a·b means "do a, and then b".
+
+Your sorting can still be won if some winning sorting has each of its sorted elements in the same
+numbered lane. If so, help gives you one step, or says to press Enter. If not, it names the fewest
+elements to take out, and stars them in their lanes. If the identity's lane is the right size but isn't
+a normal subgroup, it also shows why. Help stops at 64 elements, and in a larger group it only says so.
 
 The window needs at least 40 columns and 10 rows. A smaller one shows only "Enlarge the window to 40 by
 10". Meanwhile q still quits, the game's other keys do nothing, and the game waits as you left it.
@@ -62,6 +69,15 @@ For every table and every sorting:
   real, and only groups can be played.
 - Only a win marks a puzzle as solved, and no move takes the mark away.
 - In a win, the identity's lane is a normal subgroup, and the lanes are its cosets.
+- Help says that a sorting can still be won exactly when it can, and that it wins only when it does. A
+  step has the lowest lane that can still win, and is a "must" exactly when no other lane can.
+- What help takes out is enough, no fewer would do, and the identity stays if it can among equally few.
+  A fault in the identity's lane is real, and none is missed when that lane is the right size.
+- Open help is true of the sorting and the picked element as they stand. Following it takes nothing out
+  of a sorting that can still be won, and leads from any sorting to a win, in a group of up to 64.
+  Help always answers, unless it runs out of stack or memory.
+- Each change to a sorting is remembered once, and undo gives back exactly the sorting and the picked
+  element from before it.
 - Every puzzle can be won. The search for a solution finds one whenever there is one, and always
   ends. It can't crash, unless it runs out of stack or memory.
 - Once a file has been read, it's accepted exactly when its table is a group and each number of lanes
@@ -70,18 +86,20 @@ For every table and every sorting:
 - No two names in an accepted file are the same once they're cut to 14 columns, even with invisible
   characters left out. That the board cuts them just so, and which characters are invisible, is only tested.
 
-The other proofs start after a file's text has been read into a table, and stop at the verdicts and
-tables that are handed to the screen. They don't say how long anything takes.
+The other proofs start after a file's text has been read into a table, and stop at the verdicts, help
+and tables that are handed to the screen. They don't say how long anything takes.
 
 **Checked at run time:** that each built-in table is a group, and that its number of lanes can be won.
 
 **Only tested:**
 - That the screen is faithful. Tests read the lanes, both tables, the colors, the flags and the messages
   back from it, and compare them with what was typed, with the elements and the lanes shuffled.
-- The keys, against a plain version of the game.
+- The help's wording and its stars. Tests compare them with what a second ? does, and with the table.
+- The keys, and when the help closes, against a plain version of the game.
 - That resizing never changes a game. That from 40 by 10 up, the list shows the chosen puzzle, and a
-  built-in puzzle shows all of a rejection and, with the hint closed, the picked element and a row of
-  the table.
+  built-in puzzle shows all of a rejection, all that a second ? would do and, with the hint closed, the
+  picked element and a row of the table.
+- That help answers within a second, on six switches, which have the most wins of any group it covers.
 - Reading a file into a table, and the wording of refusals.
 - That the built-in groups match their names and pictures.
 - That a few large tables, of up to 720 elements, are checked within a minute. A group with very many
