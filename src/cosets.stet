@@ -232,7 +232,7 @@ pub proof fn identity_lane_decides(group: Group, first: Sorting, second: Sorting
     lane_of(first, a)[b] == lane_of(second, a)[b]
   } by {
     lane_is_coset(group, first, a)
-    lane_is_coset(group, second, a)
+    lane_is_coset(group, second, a)  // In both, it's the same coset of the same subgroup.
   }
 }
 

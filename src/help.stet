@@ -113,7 +113,8 @@ fn to_take_out(group: Group, wins: [Sorting], sorting: Sorting) -> Subset {
   claim result.has(true) != can_still_be_won(group, sorting.lane_count, sorting.lanes)
 
   taken = nearest.obstacles(group, wins, sorting)
-  prove is_enough(group, sorting, taken)
+
+  // Any other way to a win takes out at least what's misplaced for that win.
   prove every other: Subset, win: Sorting {
     if other.size == taken.size
         and is_win_for(group, sorting, win)
@@ -128,10 +129,9 @@ fn to_take_out(group: Group, wins: [Sorting], sorting: Sorting) -> Subset {
     subgroup.part_is_smaller(misplaced, other)
   }
 
+  // A sorting can still be won exactly when it's enough to take out nothing.
   spec nothing = List.filled(taken.size, false)
   prove without(sorting.lanes, nothing) == sorting.lanes and size_of(nothing) == 0
-  prove if not taken.has(true) { taken == nothing }
-  prove if taken.has(true) { size_of(taken) > 0 }
   taken
 }
 

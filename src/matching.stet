@@ -42,13 +42,10 @@ pub fn heaviest(weights: [List<u8>]) -> List<Size> {
   var columns = List.filled_by(weights.size, row => Size(row))
   var prices = List.filled(weights.size, 0)
   for row in 0..weights.size {
-    invariant is_auction(weights, prices, columns, row)
-
     while better_row(weights, prices, row, columns[row]) is some(better) {
       invariant is_auction(weights, prices, columns, row)
       decreases weights.size * highest_price(weights) - prices.sum()
 
-      proof bid_keeps_auction(weights, prices, columns, row, better)
       columns.swap(row, better)
       prices[better] += 1
     }
@@ -79,7 +76,6 @@ fn better_row(weights: [List<u8>], prices: [Int], row: Size, column: Size) -> Si
     Int(weights[other][column]) * (weights.size + 1) - prices[other]
   })
 
-  prove every other in 0..weights.size { profits[other] == profit(weights, prices, other, column) }
   best = profits.find_max_by(amount => amount) else panic("there's a row")
   if profits[best] > profits[row] + 1 { best } else { none }
 }
@@ -116,30 +112,6 @@ spec fn is_auction(weights: [List<u8>], prices: [Int], columns: [Size], done: In
     and every row in 0..weights.size {
       if row < done or prices[row] > 0 { is_within(weights, prices, row, columns[row], 1) }
     }
-}
-
-proof fn bid_keeps_auction(
-  weights: [List<u8>],
-  prices: [Int],
-  columns: [Size],
-  row: Size,
-  better: Size,
-) {
-  require is_auction(weights, prices, columns, row) and row < weights.size and better < weights.size
-  require not is_within(weights, prices, row, columns[row], 1)
-  require is_within(weights, prices, better, columns[row], 0)
-  claim is_auction(
-    weights,
-    prices.with_item_at(better, prices[better] + 1),
-    columns.swapped(row, better),
-    row,
-  )
-  claim prices.sum() < weights.size * highest_price(weights)
-
-  raised = prices.with_item_at(better, prices[better] + 1)
-  prove prices[row] == 0
-  prove prices[better] < highest_price(weights)
-  prove raised.sum() <= weights.size * highest_price(weights)
 }
 
 // What a column makes from the row that it holds.

@@ -79,7 +79,6 @@ fn obstacles_to(group: Group, win: Sorting, sorting: Sorting) -> Subset {
   })
 
   proof renumbering_wins(group, win, numbers, best)
-  prove are_misplaced(sorting, best, misplaced)
   prove every other: Sorting, taken: Subset {
     if is_win_for(group, sorting, other)
         and win.groups_like(other)
@@ -88,7 +87,8 @@ fn obstacles_to(group: Group, win: Sorting, sorting: Sorting) -> Subset {
     }
   } by {
     others = numbering(group, win, other)
-    prove is_matching(others, win.lane_count) and is_renumbered(win, others, other)
+
+    // The auction's numbers save at least as much as any others, so they cost no more.
     prove saving(group, win, sorting, others, group.size())
       <= saving(group, win, sorting, numbers, group.size())
     cost_and_saving(group, win, sorting, numbers, best, misplaced, group.size())
@@ -127,9 +127,7 @@ fn overlaps(group: Group, win: Sorting, sorting: Sorting) -> List<List<u8>> {
   claim has_savings(group, win, sorting, result, group.size())
 
   var saved = List.filled(win.lane_count, List.filled(win.lane_count, u8(0)))
-  proof nothing_is_saved(saved, win.lane_count)
   for element, place in sorting.lanes {
-    invariant saved.size == win.lane_count and is_square(saved)
     invariant has_savings(group, win, sorting, saved, element)
     invariant every a in 0..saved.size, b in 0..saved.size {
       saved[a][b] <= 2 * element + Int(group.identity < element)
@@ -170,17 +168,6 @@ spec fn has_savings(
       total(saved, numbers, saved.size) == saving(group, win, sorting, numbers, count)
     }
   }
-}
-
-proof fn nothing_is_saved(saved: [List<u8>], count: Int) {
-  require every row in saved {
-    every weight in row { weight == 0 }
-  }
-
-  claim every numbers: List<Size> { total(saved, numbers, count) == 0 }
-  decreases count
-
-  if count > 0 { nothing_is_saved(saved, count - 1) }
 }
 
 proof fn one_weight_grows(
@@ -239,11 +226,7 @@ proof fn renumbering_wins(group: Group, win: Sorting, numbers: [Size], other: So
   matching.has_every_column(numbers, win.lane_count)
   prove every element in 0..group.size() { win.lanes[element] is not none }
   prove win.groups_like(other)
-  prove every number in 0..win.lane_count { other.lanes.has(some(number)) } by {
-    lane = numbers.find(number) else 0
-    prove win.lanes.has(some(lane))
-    prove other.lanes[win.lanes.find(some(lane)) else 0] == some(number)
-  }
+  prove every number in 0..win.lane_count { other.lanes.has(some(number)) }
 }
 
 // The number that each lane of `win` has in `other`.

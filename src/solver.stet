@@ -110,7 +110,6 @@ fn Search.extend(edit self, group: Group, normal: Subset) {
 
   if size == @size {
     @found.push(normal)
-    proof goal_is_explored(group, @size, @found, normal)
     @explored.add(normal)
     return
   }
@@ -174,17 +173,6 @@ proof fn size_has_to_divide(group: Group, size: Int, found: [Subset], normal: [B
     if is_goal(group, size, goal) and is_within(normal, goal) { size % size_of(normal) == 0 }
   } by {
     subgroup.lagrange(group, normal, goal)
-  }
-}
-
-proof fn goal_is_explored(group: Group, size: Int, found: [Subset], normal: Subset) {
-  require is_goal(group, size, normal) and found.has(normal)
-  claim is_explored(group, size, found, normal)
-
-  prove every goal: Subset {
-    if is_goal(group, size, goal) and is_within(normal, goal) { goal == normal }
-  } by {
-    subgroup.part_is_smaller(normal, goal)
   }
 }
 
