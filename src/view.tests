@@ -543,15 +543,21 @@ fn PlainGame.misplaced(self, win: [Size]) -> List<Size> {
   [Size(0), 1, 2, 3].filter(at => @digits[at] != 0 and @digits[at] != win[at])
 }
 
+// A tie may go either way, so long as it always goes as it does in a fresh game.
+fn PlainGame.breaks_tie_with(self, way: [Size]) -> Bool {
+  first = way.first() else return false
+  in_puzzle(1, "{@digits.map(digit => "{digit}").join("")}??").game().selected == first
+}
+
 fn PlainGame.ask(edit self) {
   if @is_won() { return }
   @is_checked = false
   if not replace(edit @shows_help, true) { return }
 
-  // Any other tie goes to the first of these.
   wins: [[Size; 4]; 2] = [[1, 2, 1, 2], [2, 1, 2, 1]]
-  ranked = wins.sorted_by(win => (@misplaced(win).size, @misplaced(win).has(0)))
-  taken = @misplaced(ranked[0])
+  ways = wins.map(win => @misplaced(win)).sorted_by(way => (way.size, way.has(0)))
+  is_tie = ways[0].size == ways[1].size and ways[0].has(0) == ways[1].has(0)
+  taken = if is_tie and @breaks_tie_with(ways[1]) { ways[1] } else { ways[0] }
   var digits = copy @digits
   if taken.first() is some(first) {
     for element in taken { digits[element] = 0 }
@@ -1389,4 +1395,9 @@ test "a lane's fault shows as soon as it fits" {
   expect not player.read_after("").contains("Lane 1")
   player.session.resize((40, 11))
   expect player.prose_after("").contains("f is in it, but r·f·r⁻¹ = r²f isn't.")
+}
+
+test "a tie between two other elements goes the same way, however the sorting was reached" {
+  (typed, helped) = (in_puzzle(1, "0201??"), in_puzzle(1, "????010??"))
+  expect typed.digits() is "0200" | "0001" and helped.digits() == typed.digits()
 }
