@@ -1271,7 +1271,7 @@ test "the elements that are marked are the ones that a second ? takes out" (seed
 
 test "from 40 by 10 up, help shows all that a second ? does, and the board is in view" (seed: u64) {
   var rng = random.new(seed)
-  attempt = Attempt.stuck(catalog.puzzles()[each(0..11)], edit rng)
+  attempt = Attempt.stuck(catalog.puzzles()[rng.below(11)], edit rng)
   var player = attempt.play("?")
   promise = attempt.promise()
   for size in [(40, 10), playable_size(edit rng), (80, 24)] {
@@ -1369,7 +1369,7 @@ fn Attempt.faults(self) -> List<Text> {
 
 test "a lane's fault is true, shows on 80 by 24, and is whole or left out below that" (seed: u64) {
   var rng = random.new(seed)
-  attempt = Attempt.with_full_lane(catalog.puzzles()[each(0..11)], edit rng)
+  attempt = Attempt.with_full_lane(catalog.puzzles()[rng.below(11)], edit rng)
   var player = attempt.play("?")
   (faults, promise) = (attempt.faults(), attempt.promise())
   for size in [(80, 24), (40, 10), playable_size(edit rng)] {
