@@ -1,9 +1,10 @@
 # Notes
 
 ## Open questions about the spec
-- **Should a rejection come back when the help that replaced it closes?** For now it doesn't, even if
-  only the picked element changed. Enter shows it again.
-- **Should Esc only close the help?** For now it also goes back to the list, as the list of keys says.
+- **Should + and - skip a number of lanes that can't be won?** For now they do, since every puzzle has
+  to be winnable (rule 6). So + takes the clock from 4 lanes to 6, and then to 12.
+- **Where should + and - go if a file lists a number twice,** as in `lanes: 2 2 3`? For now, to whichever
+  of those puzzles was open last, so that going back loses nothing (rule 14), or else to the first.
 
 ## Rules that must always hold
 1. **A right answer always wins.** If I've sorted every element, no lane is empty, and any two lanes
@@ -25,10 +26,14 @@
     has each of my sorted elements in the same numbered lane. Its "must", its "can" and its reasons are true.
 12. **From any sorting, following the help leads to a win,** and takes out no more than it has to.
 13. **Undo gives back exactly the sorting that I had.**
+14. **Going to another number of lanes and back loses nothing.** My sortings, what I can undo and what
+    I've solved are as I left them.
+15. **+ and - never add a puzzle that the list already has.**
 
 ## Other rules
 - A sorting is only judged at Enter. Moving any element takes the verdict away, even a win, and so does
   undoing. Help takes away a rejection or "Not finished", and while a win shows, ? does nothing.
+  A rejection doesn't come back when the help closes, but Enter shows it again.
 - A sorting is rejected whenever two products clash, even if some elements are unsorted. An unfinished
   sorting with no clash is "Not finished", and the game says what's missing.
 - A rejection's two cells needn't be in view together, since its message gives both products.
@@ -40,11 +45,17 @@
 - Help only finds fault with the identity's lane if that's as large as a winning lane. It shows a product
   that leaves the lane if there is one, and otherwise a conjugate that does.
 - In a conjugate, an inverse has brackets if its name is longer than one character, as in (rf)⁻¹.
-- Help closes when the sorting or the picked element changes, and at Enter or Esc. Other keys leave it open.
+- Help closes when the sorting or the picked element changes, at Enter, at Esc, which also goes back to
+  the list, and when + or - leaves the puzzle. Other keys leave it open.
 - Undo picks the element that was picked before the change. A key that moved no element isn't a change,
   and all that one x or one ? moved is a single change. The history has no limit.
 - Each puzzle keeps its sorting, its history and its "solved" mark until the program ends. Nothing is saved.
-- Enter during a collapse skips to its end. After the last puzzle, it goes back to the list.
+- Enter during a collapse skips to its end. After the last puzzle, counting any that were added, it goes
+  back to the list.
+- + and - open a puzzle as the list does: its hint is closed, a win collapses again, and the table scrolls
+  to any rejection. With nowhere to go, they change nothing, so the help and the hint stay open.
+- An added puzzle starts with nothing sorted and the first element picked. It has the file's hint, or else
+  the general one, and never a built-in puzzle's.
 - A file with a number of lanes that can't be won is refused, with the numbers that can be.
 - A simple group with no `lanes` setting gets one puzzle, with a lane for each element.
 - A file's rows may come in any order, and its identity needn't be first. Names are compared exactly,
