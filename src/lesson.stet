@@ -35,6 +35,7 @@ fn from_file(file: TableFile, default_title: Str) -> List<Puzzle> {
     title: file.settings.title else default_title,
     group,
     elements: file.names.map(name => Element { name }),
+    hint: file.settings.hint,
   })
 
   from_settings(topic, file.settings)
@@ -67,11 +68,10 @@ fn from_settings(topic: Frozen<Topic>, settings: Settings) -> List<Puzzle> {
 
   claim if succeeds { are_asked_for(result, topic.group, settings) }
 
-  hint = settings.hint
-  lane_counts = settings.lane_counts else return most_interesting(every_puzzle(topic, hint))
+  lane_counts = settings.lane_counts else return most_interesting(every_puzzle(topic))
   var posed = List<Puzzle>()
   for lane_count in lane_counts {
-    posed.push(pose(topic, lane_count, hint) else fail unwinnable(topic, lane_count))
+    posed.push(Puzzle.of(topic, lane_count) else fail unwinnable(topic, lane_count))
   }
 
   posed
@@ -92,13 +92,7 @@ fn explain(file: TableFile, flaw: Flaw) -> Text {
   }
 }
 
-fn pose(topic: Frozen<Topic>, lane_count: Size, hint: Text?) -> Puzzle? {
-  identity = topic.name(topic.group.identity)
-  general = "Lanes are all the same size, and the one with {identity} multiplies into itself."
-  Puzzle.new(topic, lane_count, hint else general)
-}
-
-fn every_puzzle(topic: Frozen<Topic>, hint: Text?) -> List<Puzzle> {
+fn every_puzzle(topic: Frozen<Topic>) -> List<Puzzle> {
   claim every count: Size { offers(result, count) == can_be_won(topic.group, count) }
   claim every puzzle in result { puzzle.topic == topic }
 
@@ -114,7 +108,7 @@ fn every_puzzle(topic: Frozen<Topic>, hint: Text?) -> List<Puzzle> {
 
     invariant if lane_count == 1 { posed.is_empty() } else { posed.first()?.lane_count == 1 }
 
-    if pose(topic, lane_count, hint) is some(puzzle) { posed.push(puzzle) }
+    if Puzzle.of(topic, lane_count) is some(puzzle) { posed.push(puzzle) }
   }
 
   posed
@@ -126,7 +120,7 @@ fn most_interesting(all: [Puzzle]) -> List<Puzzle> {
 }
 
 fn unwinnable(topic: Frozen<Topic>, lane_count: Size) -> Refusal {
-  counts = every_puzzle(topic, none).map(puzzle => "{puzzle.lane_count}").join(", ")
+  counts = every_puzzle(topic).map(puzzle => "{puzzle.lane_count}").join(", ")
   Refusal {
     reason: "no sorting into {lane_count} lanes can win. These numbers of lanes can: {counts}",
   }

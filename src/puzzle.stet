@@ -19,3 +19,10 @@ pub fn Puzzle.new(topic: Frozen<Topic>, lane_count: Size, hint: Str) -> Puzzle? 
   solution = try solver.solve(topic.group, lane_count)
   Puzzle { topic, lane_count, hint, solution }
 }
+
+// A puzzle with no hint of its own gets the instructor's, or else one that's true of any group.
+pub fn Puzzle.of(topic: Frozen<Topic>, lane_count: Size) -> Puzzle? {
+  identity = topic.name(topic.group.identity)
+  general = "Lanes are all the same size, and the one with {identity} multiplies into itself."
+  Puzzle.new(topic, lane_count, topic.hint else general)
+}

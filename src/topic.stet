@@ -7,7 +7,11 @@ pub data Element {
   picture: List<Text> = [],  // the shape after this move, a line at a time
 }
 
-pub data Topic { title: Text, group: Group, elements: List<Element> }
-  where elements.size == group.size()
+pub data Topic {
+  title: Text,
+  group: Group,
+  elements: List<Element>,
+  hint: Text? = none,  // an instructor's, which is for any number of lanes
+} where elements.size == group.size()
 
 pub fn Topic.name(self, element: Size) -> Str { @elements[element].name }
