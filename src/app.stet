@@ -1,7 +1,7 @@
 // All the games, and which one is open.
 import ./game { Game }
 import ./grid { Corner }
-import ./puzzle { Puzzle }
+import ./puzzle { Direction, Puzzle }
 
 pub const collapse_steps = 12
 
@@ -40,6 +40,21 @@ pub fn App.new(puzzles: [Puzzle]) -> App {
 pub fn App.open(edit self) {
   @is_playing = true
   @reset_display()
+}
+
+// Opens the same group with more lanes or fewer. Returns false if there's nowhere to go.
+pub fn App.step_lanes(edit self, direction: Direction) -> Bool {
+  puzzle = @games[@current].puzzle.neighbor(direction) else return false
+  @games[@current].close_help()
+  position = @position_of(puzzle) else @games.size
+  if position == @games.size { @games.push(Game.new(puzzle)) }
+  @current = position
+  @open()
+  true
+}
+
+fn App.position_of(self, puzzle: Puzzle) -> Size? {
+  @games.find_where(game => game.puzzle.is_same_as(puzzle))
 }
 
 fn App.reset_display(edit self) {

@@ -5,6 +5,7 @@ import ./app { App, Display }
 import ./game { Game }
 import ./lanes_view
 import ./messages
+import ./puzzle { Direction }
 import ./table_view
 
 const bold = Style { bold: true }
@@ -29,6 +30,8 @@ const scroll_keys: [(Char, (Int, Int)); 4] = [
   ('s', (1, 0)),
   ('d', (0, 1)),
 ]
+
+const lane_keys: [(Char, Direction); 2] = [('+', :more), ('-', :fewer)]
 
 const introduction =
   "Sort a group's elements into lanes, so that the lanes themselves can be multiplied: "
@@ -167,6 +170,12 @@ fn game_keys(edit app: App) {
   if ui.is_pressed(:enter) {
     app.proceed()
     table_view.scroll_to_clash(app.games[app.current], edit app.display)
+  }
+
+  for (key, direction) in lane_keys {
+    if ui.is_pressed(:char(key)) and app.step_lanes(direction) {
+      table_view.scroll_to_clash(app.games[app.current], edit app.display)
+    }
   }
 
   if ui.is_pressed(:char('h')) { app.display.shows_hint = not app.display.shows_hint }
