@@ -27,6 +27,7 @@ pub fn Display.reverse_collapse(edit self) { @collapse_goal = collapse_steps - @
 pub data App {
   games: List<Game>,
   current: Size = 0,
+  opened: List<Size> = [],  // the games that have been open, with the latest last
   is_playing: Bool = false,
   display: Display = Display {},
 } where current < games.size
@@ -38,6 +39,8 @@ pub fn App.new(puzzles: [Puzzle]) -> App {
 }
 
 pub fn App.open(edit self) {
+  @opened.retain(position => position != @current)
+  @opened.push(@current)
   @is_playing = true
   @reset_display()
 }
@@ -53,8 +56,10 @@ pub fn App.step_lanes(edit self, direction: Direction) -> Bool {
   true
 }
 
+// A file can list a number of lanes twice, and then the player's work is in the one open last.
 fn App.position_of(self, puzzle: Puzzle) -> Size? {
-  @games.find_where(game => game.puzzle.is_same_as(puzzle))
+  @opened.last_where(position => @games[position].puzzle.is_same_as(puzzle))
+    else @games.find_where(game => game.puzzle.is_same_as(puzzle))
 }
 
 fn App.reset_display(edit self) {

@@ -1537,3 +1537,18 @@ test "after a win, Enter goes on to an added puzzle, and from the last one to th
   expect player.read_after("\r").starts_with("Turns of a square, into 1 lane ")
   expect player.read_after("1111\r\r\r").count("✓ solved") == 2
 }
+
+test "if a file lists a number twice, going back finds the puzzle that was left" {
+  var player = in_file("lanes: 2 2 3", 6)
+  _ = player.press("1{escape}{down}\r22{each("+-", "-+", "++--")}")
+  expect player.app.current == 1 and player.digits() == "220000"
+
+  _ = player.press("{escape}{up}\r+-")
+  expect player.app.current == 0 and player.digits() == "100000"
+}
+
+test "if neither of a number's two puzzles has been open, + goes to the first" {
+  var player = in_file("lanes: 2 3 3", 6)
+  _ = player.press("+")
+  expect player.app.current == 1 and player.listed().size == 3
+}
