@@ -15,6 +15,9 @@ const muted = Style { dim: true }
 const least_columns = 40
 const least_rows = 10
 
+// From this width up, the screen always mentions + and -.
+const full_columns = 80
+
 // Messages get at least this many rows, so that the table doesn't jump when they change.
 const message_rows = 4
 
@@ -151,10 +154,17 @@ fn title_bar(game: Game, columns: Size) {
   var status = status_of(game)
   if goal.size + status.text.size >= columns { status.text = "" }
 
-  title_room = max(columns - goal.size - status.text.size, 0)
+  // These keys go here, since the row of keys is full, and a second would take one from the table.
+  var keys = "  +/- lanes"
+  (title, room) = (game.puzzle.topic.title, columns - goal.size - status.text.size)
+  is_narrow = columns + 2 * margin < full_columns
+  if is_narrow and tui.display_width(title) + keys.size > room { keys = "" }
+
+  title_room = max(room - keys.size, 0)
   ui.row(() => {
-    ui.label(tui.truncate(game.puzzle.topic.title, title_room) + goal, style: bold, width: :fill)
+    ui.label(tui.truncate(title, title_room) + goal, style: bold, width: :fill)
     ui.label(status.text, style: status.style)
+    ui.label(keys, style: muted)
   })
 }
 

@@ -1552,3 +1552,30 @@ test "if neither of a number's two puzzles has been open, + goes to the first" {
   _ = player.press("+")
   expect player.app.current == 1 and player.listed().size == 3
 }
+
+test "at 80 by 24, the screen mentions + and -, beside the whole of a built-in title" {
+  var player = in_puzzle(each(1..=11), each("", "---", "+++++"))
+  puzzle = copy player.game().puzzle
+  for keys in ["", "?", "1".repeat(12), "\rh"] {
+    top = player.read_after(keys).cut('\n').0
+    expect top.starts_with("{puzzle.topic.title}, into {puzzle.lane_count} lane")
+    expect top.ends_with(" +/- lanes")
+  }
+}
+
+test "a long title gives way to + and - at 80 columns, and they give way to it at 79" {
+  var player = in_file("title: {"Long ".repeat(20)}\nhint: {"Think. ".repeat(300)}", 2)
+  expect player.read_after("h").lines()[0].ends_with("…, into 2 lanes 2 left to sort +/- lanes")
+  expect player.read_after("12\r").lines()[0].ends_with("…, into 2 lanes +/- lanes")
+  player.session.resize((79, 24))
+  expect player.read_after("").lines()[0].ends_with("…, into 2 lanes")
+}
+
+test "a narrow window mentions + and - as soon as they fit" {
+  var player = in_puzzle(1, "")
+  player.session.resize((59, 24))
+  expect player.read_after("").lines()[0] == "Turns of a square, into 2 lanes 4 left to sort"
+  player.session.resize((60, 24))
+  expect player.read_after("").lines()[0]
+    == "Turns of a square, into 2 lanes 4 left to sort +/- lanes"
+}
