@@ -79,7 +79,8 @@
 - From 40 by 10 up, the list always shows the chosen puzzle, and a built-in puzzle always shows the picked
   element in its lane, a row of the table, all of any rejection and all that a second ? would do. For
   that, the introduction and the picture are left out, and the instructions cut short. What's wrong with
-  the identity's lane is left out unless it fits whole. An open hint may still cover the board.
+  the identity's lane is left out unless it fits whole. An open hint may still cover the board. This goes
+  for a built-in group with any number of lanes. A rejection's products lose their indent to save a row.
 - On a crowded screen, the hint and the keys are cut short before a rejection or the help is. Each is whole
   whenever it fits between the title and one row of keys. An instructor's puzzle may have more names to
   take out than fit, and a second ? still takes them all. The title is cut short before the number of

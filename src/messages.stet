@@ -20,7 +20,9 @@ pub fn show(game: Game, shows_hint: Bool, columns: Size, room: Int) {
       selected_element(game, room)
     }
     some(:won(quotient)) => win(game, quotient)
-    some(:rejected(clash)) => for line in rejection(game, clash) { whole_text(columns, line) }
+    some(:rejected(clash)) => for line in rejection(game, clash, columns) {
+      whole_text(columns, line)
+    }
     some(:unsorted(element)) =>
       unfinished(game, "{game.puzzle.topic.name(element)} isn't in a lane", columns, room)
     some(:empty_lane(lane)) => unfinished(game, "lane {lane + 1} is empty", columns, room)
@@ -51,14 +53,14 @@ pub fn reserved_rows(game: Game, columns: Size, room: Int) -> Int {
   }
 
   some(:rejected(clash)) = game.verdict else return 0
-  rows_of(rejection(game, clash), columns)
+  rows_of(rejection(game, clash, columns), columns)
 }
 
 fn rows_of(lines: [List<Run>], columns: Size) -> Int {
   lines.sum(line => tui.wrap(line, columns).size)
 }
 
-fn rejection(game: Game, clash: Clash) -> List<List<Run>> {
+fn rejection(game: Game, clash: Clash, columns: Size) -> List<List<Run>> {
   summary: List<Run> = [
     headline("No:", :red),
     lane_tag(game, clash.first.left),
@@ -66,12 +68,16 @@ fn rejection(game: Game, clash: Clash) -> List<List<Run>> {
     lane_tag(game, clash.first.right),
     Run { text: " lands in two different lanes." },
   ]
-  [summary, product_line(game, clash.first), product_line(game, clash.second)]
+
+  // The indent mustn't cost a row, which the smallest window can't spare.
+  products = [clash.first, clash.second].map(product => product_line(game, product))
+  indented = products.map(line => [Run { text: "  " }] + line)
+  [summary]
+    + if rows_of(indented, columns) > rows_of(products, columns) { products } else { indented }
 }
 
 fn product_line(game: Game, product: Product) -> List<Run> {
   [
-    Run { text: "  " },
     Run { text: "!", style: tile.flag_style },
     Run { text: " " },
     name_tag(game, product.left),

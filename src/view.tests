@@ -271,10 +271,11 @@ fn Attempt.winning(listed: Puzzle, edit rng: random.Rng) -> Attempt {
   Attempt { puzzle, digits: solution.lanes.map(place => lanes[place else panic("unsorted")] + 1) }
 }
 
-// Types the digits, and then presses Enter or another key.
+// Types the digits, or arrows for a lane past the ninth, and then presses Enter or another key.
 fn Attempt.play(self, last_key: Str = "\r") -> Player {
   var player = Player { app: App.new([@puzzle]), session: ui.Session.new((80, 24)) }
-  _ = player.press("\r{@digits.map(digit => "{digit}").join("")}{last_key}")
+  keys = @digits.map(digit => if digit > 9 { right.repeat(digit) + down } else { "{digit}" })
+  _ = player.press("\r{keys.join("")}{last_key}")
   player
 }
 
@@ -972,7 +973,7 @@ fn Attempt.expect_board_in_view(self, picked: Size, frame: tui.Frame) {
   token = rows[pointer][0]
   above = board.lanes[0].min_by(heading => (heading.column - token.column).abs())
   expect token.text == @puzzle.topic.name(picked)
-  expect above?.text == ["?", "1", "2", "3", "4", "5", "6"][@digits[picked]]
+  expect above?.text == if @digits[picked] == 0 { "?" } else { "{@digits[picked]}" }
 
   if not screen.contains("Lane · lane") { return @expect_true_cells(board.table[..2]) }
 
@@ -1578,4 +1579,68 @@ test "a narrow window mentions + and - as soon as they fit" {
   player.session.resize((60, 24))
   expect player.read_after("").lines()[0]
     == "Turns of a square, into 2 lanes 4 left to sort +/- lanes"
+}
+
+// One of the puzzles that + and - add for a built-in group.
+fn some_added_puzzle(edit rng: random.Rng) -> Puzzle {
+  var player = in_puzzle(rng.between(1, 11), "---+++++")
+  added = player.app.games[11..]
+  added[rng.below(added.size)].puzzle
+}
+
+test "from 40 by 10 up, an added puzzle shows its board and all of a rejection" (seed: u64) {
+  var rng = random.new(seed)
+  attempt = Attempt.stuck(some_added_puzzle(edit rng), edit rng)
+  var player = attempt.play()
+  rejection = player.read_after("").lines()[19..22].join(" ")
+  expect (rejection.starts_with("No:") and rejection.count("=") == 2) == attempt.has_clash()
+  for size in [(40, 10), playable_size(edit rng), (80, 24)] {
+    player.session.resize(size)
+    attempt.expect_board_in_view(0, player.press(""))
+    for _ in 0..2 {
+      expect player.prose_after("h").contains(rejection) or not attempt.has_clash()
+    }
+
+    player.session.advance(collapse_beat)
+  }
+}
+
+test "from 40 by 10 up, an added puzzle shows its board and all that a second ? does" (seed: u64) {
+  var rng = random.new(seed)
+  attempt = Attempt.stuck(some_added_puzzle(edit rng), edit rng)
+  var player = attempt.play("?")
+  promise = attempt.promise()
+  for size in [(40, 10), playable_size(edit rng), (80, 24)] {
+    player.session.resize(size)
+    attempt.expect_board_in_view(0, player.press(""))
+    for _ in 0..2 {
+      screen = player.prose_after("h")
+      expect screen.replace(" must go", " may go").replace(" can go", " may go").contains(promise)
+    }
+  }
+}
+
+test "with twelve lanes, all eleven elements to take out fit on 40 by 10" {
+  var player = in_puzzle(each(6, 10, 11), "++111111111111?")
+  player.session.resize((40, 10))
+  names = player.game().puzzle.topic.elements.map(element => element.name)
+  screen = player.prose_after("")
+  expect screen.contains("take out {names[1..11].join(", ")} and {names[11]} (starred).")
+  expect screen.contains("> ") and screen.contains("q quit")
+}
+
+test "from 40 by 10 up, the list shows an added puzzle when it's the chosen one" (seed: u64) {
+  var rng = random.new(seed), player = in_puzzle(6, "---+++++")
+  player.session.resize(playable_size(edit rng))
+  chosen = ui.highlighted_text(player.press(escape))
+  expect chosen.starts_with("Hours of") and chosen.words().list().last_items(2) == ["12", "12"]
+}
+
+test "the widest rejection of a built-in group leaves a row for the board on 40 by 10" {
+  puzzle = in_puzzle(6, "++").game().puzzle
+  attempt = Attempt { puzzle, digits: [0, 11, 12, 0, 0, 0, 0, 0, 0, 0, 10, 11] }
+  var player = attempt.play()
+  player.session.resize((40, 10))
+  expect player.read_after("").contains("\n! 11h · 11h = 10h in lane 10 .\n")
+  attempt.expect_board_in_view(0, player.press(""))
 }
