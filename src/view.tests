@@ -1644,3 +1644,86 @@ test "the widest rejection of a built-in group leaves a row for the board on 40 
   expect player.read_after("").contains("\n! 11h · 11h = 10h in lane 10 .\n")
   attempt.expect_board_in_view(0, player.press(""))
 }
+
+// The numbers of lanes that can be won, from the textbooks.
+table quotient_sizes(title: Str) -> Str {
+  "Turns of a hexagon"            => "1 2 3 6"
+  "Turns and flips of a triangle" => "1 2 6"
+  "Turns and flips of a hexagon"  => "1 2 4 6 12"
+  "Turns of a tetrahedron"        => "1 3 12"
+  "Hours of a clock"              => "1 2 3 4 6 12"
+  else                            => "1 2 4 8"
+}
+
+// The list, from README.md's words. Each puzzle is played in a program of its own, which never sees
+// + or -, or another puzzle's keys.
+data PlainList { players: List<Player>, current: Size }
+
+fn Player.alone_with(puzzle: Puzzle) -> Player {
+  var player = Player { app: App.new([puzzle]), session: ui.Session.new((80, 24)) }
+  _ = player.press("\r")
+  player
+}
+
+fn PlainList.press(edit self, keys: Str) { _ = @players[@current].press(keys) }
+
+fn PlainList.go_to(edit self, position: Size) {
+  @press("{escape}\r")
+  @current = position
+}
+
+fn PlainList.step(edit self, key: Str) {
+  from = copy @players[@current].game().puzzle
+  counts = quotient_sizes(from.topic.title)
+    .words()
+    .map(word => Size(word.to_int() else panic("{word}")))
+    .filter(count => count <= from.topic.group.size())
+  more = counts.filter(count => count > from.lane_count).min()
+  fewer = counts.filter(count => count < from.lane_count).max()
+  count = (if key == "+" { more } else { fewer }) else return
+
+  listed = @players.find_where(player => {
+    player.game().puzzle.topic.title == from.topic.title
+      and player.game().puzzle.lane_count == count
+  })
+
+  if listed is some(position) { return @go_to(position) }
+
+  identity = from.topic.elements[0].name
+  hint = "Lanes are all the same size, and the one with {identity} multiplies into itself."
+  @players.push(
+    Player.alone_with(Puzzle.new(from.topic, count, hint) else panic("it can't be won"))
+  )
+  @go_to(@players.size - 1)
+}
+
+test "any keys do what they do in a plain version of the list" (seed: u64) {
+  var rng = random.new(seed)
+  players = catalog.puzzles().map(puzzle => Player.alone_with(puzzle))
+  var plain = PlainList { players, current: rng.below(11) }
+  var player = in_puzzle(plain.current + 1, "")
+  for _ in 0..20 {
+    keys = ["+", "+", "+", "-", "-", "-", "1", "2", "u", "?", "h", "win", "list"][rng.below(13)]
+    match keys {
+      "+" | "-" => {
+        _ = player.press(keys)
+        plain.step(keys)
+      }
+      "list" => {
+        position = rng.below(plain.players.size)
+        arrow = if position < plain.current { up } else { down }
+        _ = player.press("{escape}{arrow.repeat((position - plain.current).abs())}\r")
+        plain.go_to(position)
+      }
+      else => {
+        typed = if keys == "win" { "x{"??".repeat(player.digits().size)}\r" } else { "{keys}" }
+        _ = player.press(typed)
+        plain.press(typed)
+      }
+    }
+
+    expect player.app.current == plain.current
+    expect player.app.games == plain.players.flat_map(alone => alone.app.games)
+    expect player.read_after("") == plain.players[plain.current].read_after("")
+  }
+}
