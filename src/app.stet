@@ -2,6 +2,7 @@
 import ./game { Game }
 import ./grid { Corner }
 import ./puzzle { Direction, Puzzle }
+import ./sorting { can_be_won }
 
 pub const collapse_steps = 12
 
@@ -38,7 +39,17 @@ pub fn App.new(puzzles: [Puzzle]) -> App {
   App { games: puzzles.map(puzzle => Game.new(puzzle)) }
 }
 
+// The current game is the latest to have been open, and the previous latest comes just before it.
+spec fn App.has_just_opened(self, before: App) -> Bool {
+  @opened.last() == @current
+    and if before.opened.last() is some(left) and left != @current {
+      @opened.get(@opened.size - 2) == left
+    }
+}
+
 pub fn App.open(edit self) {
+  claim @has_just_opened(old self)
+
   @opened.retain(position => position != @current)
   @opened.push(@current)
   @is_playing = true
@@ -47,6 +58,42 @@ pub fn App.open(edit self) {
 
 // Opens the same group with more lanes or fewer. Returns false if there's nowhere to go.
 pub fn App.step_lanes(edit self, direction: Direction) -> Bool {
+  spec games = old @games
+  spec from = games[old @current].puzzle
+  claim result != from.is_last(direction)
+  claim if result {
+    from.is_followed_by(@games[@current].puzzle, direction) and @games[old @current].help is none
+  } else {
+    identical(self, old self)
+  }
+
+  // If the game before this one has the puzzle that's wanted, that's the one that it opens.
+  claim if result { @has_just_opened(old self) }
+  claim if result
+      and (old @opened).last() == old @current
+      and (old @opened).get((old @opened).size - 2) is some(previous)
+      and previous < games.size {
+    if games[previous].puzzle.is_same_as(@games[@current].puzzle) { @current == previous }
+  }
+
+  // **Going to another number of lanes loses nothing.**
+  claim @games.size >= games.size and every at, game in games { @games[at].has_work_of(game) }
+
+  // **It never adds a puzzle that the list already has.**
+  claim every at in games.size..@games.size {
+    added = @games[at].puzzle
+    every earlier in @games[..at] {
+      earlier.puzzle.topic != added.topic or earlier.puzzle.lane_count != added.lane_count
+    }
+  }
+
+  // All that it adds is the puzzle that it opens.
+  claim every at in games.size..@games.size {
+    at == @current
+      and @games[at].is_untouched()
+      and if from.topic.hint is some(hint) { @games[at].puzzle.hint == hint }
+  }
+
   puzzle = @games[@current].puzzle.neighbor(direction) else return false
   @games[@current].close_help()
   position = @position_of(puzzle) else @games.size
@@ -54,6 +101,27 @@ pub fn App.step_lanes(edit self, direction: Direction) -> Bool {
   @current = position
   @open()
   true
+}
+
+// **Going to another number of lanes and back** opens the very game that was left, as it was left.
+pub fn comes_back(take app: App, there: Direction, back: Direction) -> ProofOnly<Bool> {
+  require there != back
+  claim result
+
+  app.open()
+  spec (position, game) = (app.current, app.games[app.current])
+  prove can_be_won(game.puzzle.topic.group, game.puzzle.lane_count)
+  if app.step_lanes(there) {
+    spec away = app.games[app.current].puzzle
+    prove back.leads(away.lane_count, game.puzzle.lane_count) and not away.is_last(back)
+    _ = app.step_lanes(back)
+    spec reached = app.games[app.current].puzzle
+    prove can_be_won(reached.topic.group, reached.lane_count)
+    prove reached.is_same_as(game.puzzle)
+    prove app.current == position
+  }
+
+  proof_only(app.current == position and app.games[position].has_work_of(game))
 }
 
 // A file can list a number of lanes twice, and then the player's work is in the one open last.

@@ -49,8 +49,27 @@ spec fn Game.remembers(self, before: Game) -> Bool {
     and @history[before.history.size].selected == before.selected
 }
 
+// Nothing differs, unless it's the help.
+pub spec fn Game.has_work_of(self, before: Game) -> Bool {
+  @puzzle == before.puzzle
+    and @sorting == before.sorting
+    and @selected == before.selected
+    and @verdict == before.verdict
+    and @was_solved == before.was_solved
+    and @history == before.history
+}
+
+pub spec fn Game.is_untouched(self) -> Bool {
+  every place in @sorting.lanes { place is none }
+    and @selected == 0
+    and @verdict is none
+    and @help is none
+    and not @was_solved
+    and @history.is_empty()
+}
+
 pub fn Game.new(puzzle: Puzzle) -> Game {
-  claim result.puzzle == puzzle and not result.was_solved and result.history.is_empty()
+  claim result.puzzle == puzzle and result.is_untouched()
 
   Game { puzzle, sorting: nothing_sorted(puzzle) }
 }
@@ -205,6 +224,7 @@ spec fn Game.steps_to_win(self) -> Int {
 
 pub fn Game.close_help(edit self) {
   claim @sorting == old @sorting and @remembers(old self)
+  claim @has_work_of(old self) and @help is none
 
   @help = none
 }

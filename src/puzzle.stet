@@ -1,4 +1,5 @@
 // A group, and the number of lanes to sort it into.
+import ./cosets
 import ./solver
 import ./sorting { Sorting, can_be_won }
 import ./topic { Topic }
@@ -14,9 +15,18 @@ pub type Puzzle {
 
 pub type Direction = more | fewer
 
+pub spec fn Direction.leads(self, from: Int, to: Int) -> Bool {
+  match self {
+    :more => from < to
+    :fewer => to < from
+  }
+}
+
 pub fn Puzzle.new(topic: Frozen<Topic>, lane_count: Size, hint: Str) -> Puzzle? {
   claim (result is not none) == can_be_won(topic.group, lane_count)
-  claim if result is some(puzzle) { puzzle.topic == topic and puzzle.lane_count == lane_count }
+  claim if result is some(puzzle) {
+    puzzle.topic == topic and puzzle.lane_count == lane_count and puzzle.hint == hint
+  }
 
   solution = try solver.solve(topic.group, lane_count)
   Puzzle { topic, lane_count, hint, solution }
@@ -29,8 +39,29 @@ pub fn Puzzle.of(topic: Frozen<Topic>, lane_count: Size) -> Puzzle? {
   Puzzle.new(topic, lane_count, topic.hint else general)
 }
 
+// No other number of lanes can be won in this direction.
+pub spec fn Puzzle.is_last(self, direction: Direction) -> Bool {
+  every count: Size {
+    if direction.leads(@lane_count, count) { not can_be_won(@topic.group, count) }
+  }
+}
+
+// `next` has the same group, and the nearest number of lanes in this direction that can be won.
+pub spec fn Puzzle.is_followed_by(self, next: Puzzle, direction: Direction) -> Bool {
+  next.topic == @topic and direction.leads(@lane_count, next.lane_count) and every count: Size {
+    if direction.leads(@lane_count, count) and direction.leads(count, next.lane_count) {
+      not can_be_won(@topic.group, count)
+    }
+  }
+}
+
 // The same group with the next number of lanes, skipping any that can't be won.
 pub fn Puzzle.neighbor(self, direction: Direction) -> Puzzle? {
+  claim (result is none) == @is_last(direction)
+  claim if result is some(next) { @is_followed_by(next, direction) }
+  claim if result is some(next) and @topic.hint is some(hint) { next.hint == hint }
+
+  proof cosets.fewest_and_most_lanes(@topic.group)
   step = match direction {
     :more => 1
     :fewer => -1
@@ -38,6 +69,13 @@ pub fn Puzzle.neighbor(self, direction: Direction) -> Puzzle? {
 
   var lane_count = @lane_count + step
   while 1 <= lane_count <= @topic.group.size() {
+    invariant direction.leads(@lane_count, lane_count)
+    invariant every count: Size {
+      if direction.leads(@lane_count, count) and direction.leads(count, lane_count) {
+        not can_be_won(@topic.group, count)
+      }
+    }
+
     if Puzzle.of(@topic, lane_count) is some(puzzle) { return puzzle }
     lane_count += step
   }
