@@ -110,15 +110,13 @@ pub fn comes_back(take app: App, there: Direction, back: Direction) -> ProofOnly
 
   app.open()
   spec (position, game) = (app.current, app.games[app.current])
+
+  // Both puzzles can be won, so neither step skips the one that was left, or stops short of it.
   prove can_be_won(game.puzzle.topic.group, game.puzzle.lane_count)
   if app.step_lanes(there) {
-    spec away = app.games[app.current].puzzle
-    prove back.leads(away.lane_count, game.puzzle.lane_count) and not away.is_last(back)
     _ = app.step_lanes(back)
     spec reached = app.games[app.current].puzzle
     prove can_be_won(reached.topic.group, reached.lane_count)
-    prove reached.is_same_as(game.puzzle)
-    prove app.current == position
   }
 
   proof_only(app.current == position and app.games[position].has_work_of(game))

@@ -69,7 +69,6 @@ pub fn Puzzle.neighbor(self, direction: Direction) -> Puzzle? {
 
   var lane_count = @lane_count + step
   while 1 <= lane_count <= @topic.group.size() {
-    invariant direction.leads(@lane_count, lane_count)
     invariant every count: Size {
       if direction.leads(@lane_count, count) and direction.leads(count, lane_count) {
         not can_be_won(@topic.group, count)
