@@ -56,6 +56,8 @@
   to any rejection. With nowhere to go, they change nothing, so the help and the hint stay open.
 - An added puzzle starts with nothing sorted and the first element picked. It has the file's hint, or else
   the general one, and never a built-in puzzle's.
+- The title bar mentions + and -. From 80 columns up, a long title is cut short to make room. In a
+  narrower window they're only mentioned if they fit beside the whole title.
 - A file with a number of lanes that can't be won is refused, with the numbers that can be.
 - A simple group with no `lanes` setting gets one puzzle, with a lane for each element.
 - A file's rows may come in any order, and its identity needn't be first. Names are compared exactly,

@@ -19,6 +19,7 @@ into the lanes' own. If you're wrong, you see two products that show why.
 | Space | After a win, unfold the table or fold it again |
 | ? | Get help that starts from your own sorting. Press it again to do what the help says |
 | u | Undo the last change to this puzzle's sorting |
+| + - | Try the same group with more lanes, or fewer |
 | h | Show or hide a hint |
 | n | Show lane numbers in the table, so that you can play without colors |
 | w a s d | Scroll a table that doesn't fit |
@@ -26,6 +27,11 @@ into the lanes' own. If you're wrong, you see two products that show why.
 | Esc, q | Go back to the list, or quit |
 
 A cell is its row times its column. For the shapes, a·b means "do a, and then b".
+
+One group can have several quotients, so + and - go to the next number of lanes that can be won, even
+after a win. The clock has 1, 2, 3, 4, 6 and 12. Each number is a puzzle of its own, with its own
+sorting, history and "solved" mark. One that isn't in the list yet is added to its end, and stays until
+you quit.
 
 Your sorting can still be won if some winning sorting has each of its sorted elements in the same
 numbered lane. If so, help gives you one step, or says to press Enter. If not, it names the fewest
@@ -51,7 +57,8 @@ The window needs at least 40 columns and 10 rows. A smaller one shows only "Enla
 The heading is a corner mark and then the elements. Each row is an element and then its products.
 Put spaces or tabs between names. `lanes` can list several numbers, for a puzzle each. Without it,
 you get every number that can be won, apart from 1 and the group's size. A table that isn't a group,
-or a number of lanes that can't be won, is refused with the reason and exit code 1.
+or a number of lanes that can't be won, is refused with the reason and exit code 1. Players can reach
+the numbers that you leave out with + and -, and get your hint there too.
 
 The board has 14 columns for a name, and cuts a wider one to fit, ellipsis included. A file is refused
 if two names would then look the same, as rotate_clockwise_0 and rotate_clockwise_90 would.
@@ -78,6 +85,11 @@ For every table and every sorting:
   Help always answers, unless it runs out of stack or memory.
 - Each change to a sorting is remembered once, and undo gives back exactly the sorting and the picked
   element from before it.
+- Stepping the lanes up or down opens the same group with the nearest number that can be won, and closes
+  the help that was open. If there's no such number, it changes nothing.
+- A step changes no puzzle's sorting, picked element, verdict, history or solved mark, and a step back
+  opens the very puzzle that was left. It never adds a puzzle that the list already has, and one that it
+  adds has nothing sorted and the first element picked.
 - Every puzzle can be won. The search for a solution finds one whenever there is one, and always
   ends. It can't crash, unless it runs out of stack or memory.
 - Once a file has been read, it's accepted exactly when its table is a group and each number of lanes
@@ -95,12 +107,16 @@ and tables that are handed to the screen. They don't say how long anything takes
 - That the screen is faithful. Tests read the lanes, both tables, the colors, the flags and the messages
   back from it, and compare them with what was typed, with the elements and the lanes shuffled.
 - The help's wording and its stars. Tests compare them with what a second ? does, and with the table.
-- The keys, and when the help closes, against a plain version of the game.
+- The keys, and when the help closes, against plain versions of the game and the list.
+- Which hint an added puzzle gets.
 - That resizing never changes a game. That from 40 by 10 up, the list shows the chosen puzzle, and a
-  built-in puzzle shows all of a rejection, all that a second ? would do and, with the hint closed, the
-  picked element and a row of the table.
+  built-in group, with any number of lanes, shows all of a rejection, all that a second ? would do and,
+  with the hint closed, the picked element and a row of the table.
 - That help answers within a second, on six switches, which have the most wins of any group it covers.
 - Reading a file into a table, and the wording of refusals.
 - That the built-in groups match their names and pictures.
 - That a few large tables, of up to 720 elements, are checked within a minute. A group with very many
   normal subgroups takes much longer than others of its size.
+- That + and - answer within a second, on the integers mod 720. To skip a number they have to rule it out,
+  as loading a file without `lanes` does, and the game waits meanwhile. For seven switches times a
+  triangle's moves, which has 768 elements, skipping 3 lanes took about half a minute.
