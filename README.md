@@ -65,58 +65,70 @@ if two names would then look the same, as rotate_clockwise_0 and rotate_clockwis
 
 ## What's proved
 
-For every table and every sorting:
-- Checking a sorting wins exactly when every element is sorted, no lane is empty, and any two lanes
-  multiply into a single lane. The judge always reaches a verdict.
-- A rejection holds two true products that start from the same pair of lanes and land in different
-  ones. No way of sorting the remaining elements could then have won.
-- A win's small table agrees with every product in the large one, and is a group itself.
-- A game's verdict is true of its sorting as it stands, and never left over from an earlier one.
-- A table passes the group check exactly when it's a group, the flaw that's found in any other is
-  real, and only groups can be played.
-- Only a win marks a puzzle as solved, and no move takes the mark away.
-- In a win, the identity's lane is a normal subgroup, and the lanes are its cosets.
-- Help says that a sorting can still be won exactly when it can, and that it wins only when it does. A
-  step has the lowest lane that can still win, and is a "must" exactly when no other lane can.
-- What help takes out is enough, no fewer would do, and the identity stays if it can among equally few.
-  A fault in the identity's lane is real, and none is missed when that lane is the right size.
-- Open help is true of the sorting and the picked element as they stand. Following it takes nothing out
-  of a sorting that can still be won, and leads from any sorting to a win, in a group of up to 64.
-  Help always answers, unless it runs out of stack or memory.
-- Each change to a sorting is remembered once, and undo gives back exactly the sorting and the picked
-  element from before it.
-- Stepping the lanes up or down opens the same group with the nearest number that can be won, and closes
-  the help that was open. If there's no such number, it changes nothing.
-- A step changes no puzzle's sorting, picked element, verdict, history or solved mark, and a step back
-  opens the very puzzle that was left. It never adds a puzzle that the list already has, and one that it
-  adds has nothing sorted and the first element picked.
-- Every puzzle can be won. The search for a solution finds one whenever there is one, and always
-  ends. It can't crash, unless it runs out of stack or memory.
-- Once a file has been read, it's accepted exactly when its table is a group and each number of lanes
-  that it lists can be won. Its puzzles have that table, those names and those numbers of lanes. If it
-  lists none, they include every number that can be won, above 1 and below the group's size.
-- No two names in an accepted file are the same once they're cut to 14 columns, even with invisible
-  characters left out. That the board cuts them just so, and which characters are invisible, is only tested.
+These hold for every table and every sorting. The proofs stop at what's handed to the screen, so the
+keys and the drawing are only tested. No proof says how long anything takes.
 
-The other proofs start after a file's text has been read into a table, and stop at the verdicts, help
-and tables that are handed to the screen. They don't say how long anything takes.
+**Winning**
+- Checking a sorting always gives a verdict. It's a win exactly when every element is sorted, no lane is
+  empty, and any two lanes multiply into a single lane.
+- A rejection has two true products that start from the same pair of lanes and land in different ones.
+  No way of sorting the remaining elements could then have won.
+- A win's small table agrees with every product in the large one, and is a group itself. The identity's
+  lane is a normal subgroup, and the lanes are its cosets.
+- A verdict is about your sorting as it is now, and is never left over from an earlier one.
+- Only a win marks a puzzle as solved, and no move takes the mark away.
+- Every puzzle can be won.
+
+**Help,** in a group of up to 64 elements
+- It says that your sorting can still be won exactly when it can, and that it wins only when it does.
+- It suggests the lowest lane that can still win, and says "must" exactly when no other lane can.
+- What it takes out is enough, and no fewer would do. If there's a tie, it leaves the identity in if it
+  can. It takes nothing out of a sorting that can still be won.
+- If the identity's lane is the right size but isn't a normal subgroup, help finds a reason. Any reason
+  that it gives is true.
+- It's about your sorting and the picked element as they are now. Following it leads from any sorting
+  to a win.
+- It always answers, unless the program runs out of stack or memory.
+
+**Undo, and more or fewer lanes**
+- Each change to a sorting is remembered once. Undo gives back exactly the sorting and the picked element
+  from before it.
+- Asking for more or fewer lanes opens the same group with the nearest number that can be won, and closes
+  the help. If there's no such number, nothing changes.
+- Doing so changes no puzzle's sorting, picked element, verdict, history or solved mark. Going straight
+  back opens the very puzzle that you left.
+- It never adds a puzzle that the list already has. One that it adds has nothing sorted and the first
+  element picked.
+
+**Your own table,** once it's been read from the file
+- It's accepted exactly when it's a group and each number of lanes that you list can be won. If it's said
+  not to be a group, the flaw that was found is real.
+- Its puzzles have your table, your names and your numbers of lanes. If you list none, they include every
+  number that can be won, above 1 and below the group's size.
+- The search for a win finds one whenever there is one. It always ends, and can't crash unless the
+  program runs out of stack or memory.
+- No two names are the same once they're cut to 14 columns and the characters that are known to be
+  invisible are left out. That they look different on the screen is only tested, and isn't always so: a
+  few rare invisible characters get through, and so do look-alikes such as Latin a and Cyrillic а.
 
 **Checked at run time:** that each built-in table is a group, and that its number of lanes can be won.
 
 **Only tested:**
-- That the screen is faithful. Tests read the lanes, both tables, the colors, the flags and the messages
-  back from it, and compare them with what was typed, with the elements and the lanes shuffled.
-- The help's wording and its stars. Tests compare them with what a second ? does, and with the table.
-- The keys, and when the help closes, against plain versions of the game and the list.
+- That the screen shows the lanes, both tables, the colors, a rejection's cells and the messages truly.
+- The help's wording and its stars.
+- What each key does, including which keys close the help.
 - Which hint an added puzzle gets.
-- That resizing never changes a game. That from 40 by 10 up, the list shows the chosen puzzle, and a
-  built-in group, with any number of lanes, shows all of a rejection, all that a second ? would do and,
-  with the hint closed, the picked element and a row of the table.
-- That help answers within a second, on six switches, which have the most wins of any group it covers.
+- That resizing never changes a game.
+- That from 40 by 10 up, the list shows the chosen puzzle. A built-in group, with any number of lanes,
+  then shows all of a rejection and all that a second ? would do. With the hint closed, it also shows the
+  picked element and a row of the table.
 - Reading a file into a table, and the wording of refusals.
 - That the built-in groups match their names and pictures.
-- That a few large tables, of up to 720 elements, are checked within a minute. A group with very many
-  normal subgroups takes much longer than others of its size.
-- That + and - answer within a second, on the integers mod 720. To skip a number they have to rule it out,
-  as loading a file without `lanes` does, and the game waits meanwhile. For seven switches times a
-  triangle's moves, which has 768 elements, skipping 3 lanes took about half a minute.
+- That help answers within a second on the group of six on/off switches, which has 64 elements and the
+  most ways to win.
+- That a few large tables, of up to 720 elements, are checked within a minute, and that + and - answer
+  within a second on the integers mod 720.
+
+A group with very many normal subgroups can be far slower to load, and the game can stall while + or -
+rules out a number of lanes. For seven switches times a triangle's moves, which has 768 elements, ruling
+out 3 lanes took about half a minute.
