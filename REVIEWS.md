@@ -40,3 +40,51 @@ These are gaps that README.md or NOTES.md leaves open, and that could hurt a use
   numbers of lanes, through a link and through a pipe. Wide, accented and emoji names, in play.
 - Help on six switches with 2 to 64 lanes took under 0.1 s. On two groups of 720 elements, loading,
   checking a sorting and + each took under a second.
+
+## 2027-01-08, a second review, at 660a6a3
+I looked where the review above didn't. Both bugs are minor, and neither affects who wins or loses any work.
+
+### Bug 1: a table whose corner is # is refused with a false reason
+
+    printf '# e a\ne e a\na a e\n' > corner.txt
+    tmp/main --check corner.txt
+
+- **Right answer:** a group of 2 elements, since NOTES.md says that "any word can be a corner", and # is a
+  natural sign for an operation. If that line has to be a comment, the refusal should point to it.
+- **What it did:** it printed "e has no row" and exited with 1. But e's row is there, on line 2, and nothing
+  tells the instructor that the corner is the trouble.
+- A corner with a colon, such as `Z2:` or `:`, is refused too, as an unknown setting. That refusal does
+  give the right line.
+
+### Bug 2: the table can scroll to a place that shows neither of a rejection's cells
+At 40 by 10, open puzzle 6 (the clock), type 310100100101 and press Enter.
+
+- **Right answer:** one of the two flagged cells, 1h·11h or 3h·3h, is in view. NOTES.md says that "the table
+  scrolls to any rejection", and only excuses the two cells from being in view together.
+- **What it did:** it scrolled to row 1h and columns 3h, 6h and 9h, where no cell is flagged. Coming back
+  by Esc and Enter, or by + and -, goes to the same place. The message below the table is whole and true.
+- It's rare. I found this sorting by a search, and 556 random rejections all showed a flagged cell.
+
+### For the owner to decide
+1. **In a narrow window, different products can read the same,** as NOTES.md allows. Load the integers
+   mod 4 as rotate_by_0, rotate_by_90, rotate_by_180 and rotate_by_270. Every cell and column heading reads
+   "ro…" at 40 columns, and "rotate_…" at 50, though rule 8 is "I can tell the elements apart". At 60 they're
+   whole. Should the game ask for a wider window?
+2. **A file whose lines end in CR alone,** as old Mac programs save them, is read as one line. A good
+   table then gets "line 1: e heads two columns", or "there's no table in it" if it begins with a comment.
+   Should it be read, or refused for its line endings?
+
+### What else I tried, and found no bug in
+- 1,500 shuffled tables with up to three damaged cells, against a checker of my own. All 645 groups were
+  accepted, and all 855 refusals gave a true reason.
+- Names that resemble the format or the screen's marks, such as 3:00, C#, `title:`, ? and *2. Odd file
+  names, a folder, misspelled settings, and a long hint with a tab and an escape code.
+- Terminals with 16 colors and with none. After q, Ctrl-C and four signals, sent during a collapse, the
+  terminal was put back. Ctrl-Z and a resize, and replacing the file during play, lost nothing. With no
+  terminal it says so, and it ends when its terminal closes.
+- 25 runs of 50 keys, with Esc, Tab, Home and the page keys among them, ended on the same screen whether
+  they came one at a time or all at once. After 40,000 moves in one puzzle, a key took about 2 ms.
+- The hint together with help, "Not finished" and a win, at 40 by 10.
+- Following the help to a win on the permutations of four things, and on the integers mod 24 with 24
+  lanes, and scrolling the latter's small table. A rejection and help on 48 matrices with long names.
+- Loading nine groups of 24 to 1,024 elements. The slowest took 1.1 s.
