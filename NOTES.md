@@ -1,8 +1,6 @@
 # Notes
 
 ## Open questions about the spec
-- **Should + and - skip a number of lanes that can't be won?** For now they do, since every puzzle has
-  to be winnable (rule 6). So + takes the clock from 4 lanes to 6, and then to 12.
 - **Where should + and - go if a file lists a number twice,** as in `lanes: 2 2 3`? For now, to whichever
   of those puzzles was open last, so that going back loses nothing (rule 14), or else to the first.
 

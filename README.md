@@ -63,6 +63,13 @@ the numbers that you leave out with + and -, and get your hint there too.
 The board has 14 columns for a name, and cuts a wider one to fit, ellipsis included. A file is refused
 if two names would then look the same, as rotate_clockwise_0 and rotate_clockwise_90 would.
 
+There are three limits:
+- Look-alike letters, such as Latin a and Cyrillic а, are different names.
+- A file's lines end in LF or CR LF. CR alone isn't supported.
+- The game is for small groups. One with very many normal subgroups can be slow to load, and the game can
+  stall while + or - rules out a number of lanes. For seven switches times a triangle's moves, which has
+  768 elements, ruling out 3 lanes took about half a minute.
+
 ## What's proved
 
 These hold for every table and every sorting. The proofs stop at what's handed to the screen, so the
@@ -128,7 +135,3 @@ keys and the drawing are only tested. No proof says how long anything takes.
   most ways to win.
 - That a few large tables, of up to 720 elements, are checked within a minute, and that + and - answer
   within a second on the integers mod 720.
-
-A group with very many normal subgroups can be far slower to load, and the game can stall while + or -
-rules out a number of lanes. For seven switches times a triangle's moves, which has 768 elements, ruling
-out 3 lanes took about half a minute.
