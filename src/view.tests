@@ -1727,3 +1727,34 @@ test "any keys do what they do in a plain version of the list" (seed: u64) {
     expect player.read_after("") == plain.players[plain.current].read_after("")
   }
 }
+
+// Opens an instructor's file in which these names add up like hours on a clock.
+fn in_table(names: [Text], size: (Int, Int)) -> Player {
+  puzzles = lesson.puzzles(cyclic_table(names), "Z")
+  var player = Player { app: App.new(puzzles), session: ui.Session.new(size) }
+  _ = player.press("\r")
+  player
+}
+
+test "a rejection's names are cut to fit on 40 by 10, and are whole again on 80 by 24" {
+  var player = in_table([0, 90, 180, 270].map(angle => "turn_{angle}_degrees_clockwise"), (40, 10))
+  expect player.prose_after("1122\r").contains(
+    "! turn_0_degree… · turn_0_degree… = turn_0_degree… in lane 1 . "
+      + "! turn_90_degre… · turn_90_degre… = turn_180_degr… in lane 2 ."
+  )
+
+  player.session.resize((80, 24))
+  (stay, quarter) = ("turn_0_degrees_clockwise", "turn_90_degrees_clockwise")
+  expect player.prose_after("").contains(
+    "! {stay} · {stay} = {stay} in lane 1 . "
+      + "! {quarter} · {quarter} = turn_180_degrees_clockwise in lane 2 ."
+  )
+}
+
+test "names of 300 letters leave room for both products on 80 by 24" {
+  letters = ["a", "b", "c", "d"]
+  var player = in_table(letters.map(letter => letter.repeat(300)), (80, 24))
+  [a, b, c, _] = letters.map(letter => "{letter.repeat(13)}…") else panic("there are four")
+  expect player.prose_after("1122\r")
+    .contains("! {a} · {a} = {a} in lane 1 . ! {b} · {b} = {c} in lane 2 .")
+}
