@@ -1758,3 +1758,64 @@ test "names of 300 letters leave room for both products on 80 by 24" {
   expect player.prose_after("1122\r")
     .contains("! {a} · {a} = {a} in lane 1 . ! {b} · {b} = {c} in lane 2 .")
 }
+
+// What a name might be padded with. These are wrapped and cut in different places.
+const paddings: List<Text> = ["_", "a-", "回", "e\u{301}", "(", ")", "…", "\u{200b}"]
+
+// Any built-in group, with any number of lanes, under names that an instructor's file could have.
+fn some_renamed_puzzle(edit rng: random.Rng) -> Puzzle {
+  listed = if rng.below(4) == 0 {
+    some_added_puzzle(edit rng)
+  } else {
+    catalog.puzzles()[rng.below(11)]
+  }
+
+  (before, after) = (paddings[rng.below(paddings.size)], paddings[rng.below(paddings.size)])
+  longest = [8, 30, 400][rng.below(3)]
+  elements = listed.topic.elements.map(element => Element {
+    name: before.repeat(rng.below(4)) + element.name + after.repeat(rng.below(longest)),
+  })
+
+  topic = Frozen.of(Topic { ..listed.topic.value, elements })
+  Puzzle.new(topic, listed.lane_count, listed.hint) else panic("it can't be posed")
+}
+
+// Leaves out what wrapping can add or take away.
+fn unspaced(text: Str) -> Text { text.words().list().join("").replace("\u{200b}", "") }
+
+// All of a rejection, unspaced, with its names cut to this many columns.
+fn Attempt.rejection(self, game: Game, name_width: Size) -> Text {
+  some(:rejected(clash)) = game.verdict else panic("it wasn't rejected")
+  (row, column) = (@digits[clash.first.left], @digits[clash.first.right])
+  var text = "No: lane {row} times lane {column} lands in two different lanes."
+  for product in [clash.first, clash.second] {
+    names = [product.left, product.right, product.answer].map(
+      element => tui.truncate(@puzzle.topic.name(element), name_width)
+    )
+    text.add("! {names[0]} · {names[1]} = {names[2]} in lane {@digits[product.answer]}.")
+  }
+
+  unspaced(text)
+}
+
+test "whatever the names, a rejection is all there or the window is too small and says so" (
+  seed: u64,
+) {
+  var rng = random.new(seed)
+  attempt = Attempt.near_miss(some_renamed_puzzle(edit rng), edit rng)
+  if not attempt.has_clash() { return }
+
+  var player = attempt.play()
+  (whole, cut) = (attempt.rejection(player.game(), 1000), attempt.rejection(player.game(), 14))
+  for (columns, rows) in [(40, 10), (80, 24), some_size(edit rng), playable_size(edit rng)] {
+    player.session.resize((columns, rows))
+    for _ in 0..2 {
+      screen = player.read_after("h")
+      expect if columns < 40 or rows < 10 {
+        asks_to_enlarge(screen)
+      } else {
+        unspaced(screen).contains(whole) or unspaced(screen).contains(cut)
+      }
+    }
+  }
+}
