@@ -17,8 +17,8 @@
 7. **If I'm told that a number of lanes can't be won, it can't.** The numbers that I'm offered in its
    place are all those that can.
 8. **I can tell the elements apart.** No two in an accepted file look the same at the board's 14 columns.
-9. **I never have to guess at a rejection.** In a built-in puzzle, at any size of window, I see both of
-   its products or I'm asked to enlarge the window.
+9. **I never have to guess at a rejection.** In any puzzle, at any size of window, I see both of its
+   products and their lanes, or I'm asked to enlarge the window.
 10. **Resizing is safe.** It never changes my sorting, my verdict or what I've solved.
 11. **Help tells the truth.** It says that my sorting can still be won exactly when some winning sorting
     has each of my sorted elements in the same numbered lane. Its "must", its "can" and its reasons are true.
@@ -69,19 +69,20 @@
   after the sixth on a terminal with 16 colors. So with more than six lanes, on any terminal, the
   instructions first say that colors may repeat and that n tells the lanes apart. The table still opens
   with names, unless n has been pressed.
-- A name that's wider than 14 columns is cut short in the lanes and the table, but not in a rejection.
+- A name that's wider than 14 columns is cut short in the lanes and the table. A rejection has whole names
+  if it then fits between the title and one row of keys, and otherwise they're all cut in the same way.
   Whatever is cut short on the board ends in an ellipsis. A narrow window cuts the table's cells shorter
   still, to as little as one letter and an ellipsis, and the game doesn't ask for more columns.
 - If several names look the same once they're cut, the refusal gives the first in the heading that looks
   like an earlier one, and that earlier one, both in full.
 - The request to enlarge the window wraps, and is cut short if it still doesn't fit. A collapse waits
   while it shows.
-- From 40 by 10 up, the list always shows the chosen puzzle, and a built-in puzzle always shows the picked
-  element in its lane, a row of the table, all of any rejection and all that a second ? would do. For
+- From 40 by 10 up, the list always shows the chosen puzzle, and any puzzle all of a rejection. A built-in
+  one also shows the picked element in its lane, a row of the table and all that a second ? would do. For
   that, the introduction and the picture are left out, and the instructions cut short. What's wrong with
   the identity's lane is left out unless it fits whole. An open hint may still cover the board. This goes
   for a built-in group with any number of lanes. A rejection's products lose their indent to save a row.
-- On a crowded screen, the hint and the keys are cut short before a rejection or the help is. Each is whole
+- On a crowded screen, the hint and the keys give way to a rejection or the help. The help is whole
   whenever it fits between the title and one row of keys. An instructor's puzzle may have more names to
   take out than fit, and a second ? still takes them all. The title is cut short before the number of
   lanes is.

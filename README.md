@@ -126,9 +126,9 @@ keys and the drawing are only tested. No proof says how long anything takes.
 - What each key does, including which keys close the help.
 - Which hint an added puzzle gets.
 - That resizing never changes a game.
-- That from 40 by 10 up, the list shows the chosen puzzle. A built-in group, with any number of lanes,
-  then shows all of a rejection and all that a second ? would do. With the hint closed, it also shows the
-  picked element and a row of the table.
+- That from 40 by 10 up, the list shows the chosen puzzle, and any puzzle shows all of a rejection. A
+  built-in group, with any number of lanes, then shows all that a second ? would do. With the hint closed,
+  it also shows the picked element and a row of the table.
 - Reading a file into a table, and the wording of refusals.
 - That the built-in groups match their names and pictures.
 - That help answers within a second on the group of six on/off switches, which has 64 elements and the

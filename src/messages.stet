@@ -11,8 +11,8 @@ import ./tile { Tile }
 const muted = Style { dim: true }
 
 // The picture, the instructions and a lane's fault give way, so that all but the hint fits in
-// `room` rows.
-pub fn show(game: Game, shows_hint: Bool, columns: Size, room: Int) {
+// `room` rows. A rejection may cover the board too, and take up to `most_rows`.
+pub fn show(game: Game, shows_hint: Bool, columns: Size, room: Int, most_rows: Int) {
   match game.verdict {
     none => if game.help is some(help) {
       for line in help_lines(game, help, columns, room) { whole_text(columns, line) }
@@ -20,7 +20,7 @@ pub fn show(game: Game, shows_hint: Bool, columns: Size, room: Int) {
       selected_element(game, room)
     }
     some(:won(quotient)) => win(game, quotient)
-    some(:rejected(clash)) => for line in rejection(game, clash, columns) {
+    some(:rejected(clash)) => for line in rejection(game, clash, columns, most_rows) {
       whole_text(columns, line)
     }
     some(:unsorted(element)) =>
@@ -47,20 +47,27 @@ fn win(game: Game, quotient: Group) {
 }
 
 // How many rows the rest of the screen has to leave for a rejection or the help.
-pub fn reserved_rows(game: Game, columns: Size, room: Int) -> Int {
+pub fn reserved_rows(game: Game, columns: Size, room: Int, most_rows: Int) -> Int {
   if game.help is some(help) {
     return rows_of(help_lines(game, help, columns, room), columns)
   }
 
   some(:rejected(clash)) = game.verdict else return 0
-  rows_of(rejection(game, clash, columns), columns)
+  rows_of(rejection(game, clash, columns, most_rows), columns)
 }
 
 fn rows_of(lines: [List<Run>], columns: Size) -> Int {
   lines.sum(line => tui.wrap(line, columns).size)
 }
 
-fn rejection(game: Game, clash: Clash, columns: Size) -> List<List<Run>> {
+// With its names cut as on the board, any rejection fits in the smallest window.
+fn rejection(game: Game, clash: Clash, columns: Size, most_rows: Int) -> List<List<Run>> {
+  whole = rejection_lines(game, clash, columns, cuts_names: false)
+  if rows_of(whole, columns) <= most_rows { return whole }
+  rejection_lines(game, clash, columns, cuts_names: true)
+}
+
+fn rejection_lines(game: Game, clash: Clash, columns: Size, cuts_names: Bool) -> List<List<Run>> {
   summary: List<Run> = [
     headline("No:", :red),
     lane_tag(game, clash.first.left),
@@ -70,21 +77,21 @@ fn rejection(game: Game, clash: Clash, columns: Size) -> List<List<Run>> {
   ]
 
   // The indent mustn't cost a row, which the smallest window can't spare.
-  products = [clash.first, clash.second].map(product => product_line(game, product))
+  products = [clash.first, clash.second].map(product => product_line(game, product, cuts_names))
   indented = products.map(line => [Run { text: "  " }] + line)
   [summary]
     + if rows_of(indented, columns) > rows_of(products, columns) { products } else { indented }
 }
 
-fn product_line(game: Game, product: Product) -> List<Run> {
+fn product_line(game: Game, product: Product, cuts_names: Bool) -> List<Run> {
   [
     Run { text: "!", style: tile.flag_style },
     Run { text: " " },
-    name_tag(game, product.left),
+    name_tag(game, product.left, cuts_names),
     Run { text: " · " },
-    name_tag(game, product.right),
+    name_tag(game, product.right, cuts_names),
     Run { text: " = " },
-    name_tag(game, product.answer),
+    name_tag(game, product.answer, cuts_names),
     Run { text: " in " },
     lane_tag(game, product.answer),
     Run { text: "." },
@@ -212,9 +219,10 @@ fn picture(lines: [Text], style: Style) {
   ui.column(width: :fit, () => for line in lines { ui.label(line, style: style) })
 }
 
-fn name_tag(game: Game, element: Size) -> Run {
+fn name_tag(game: Game, element: Size, is_cut: Bool = false) -> Run {
+  name = game.puzzle.topic.name(element)
   Run {
-    text: " {game.puzzle.topic.name(element)} ",
+    text: if is_cut { " {tui.truncate(name, tile.max_name_width)} " } else { " {name} " },
     style: tile.lane_style(game.sorting.lanes[element]),
   }
 }

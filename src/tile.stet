@@ -11,7 +11,7 @@ const white = 231
 
 pub const flag_style = Style { color: :numbered(white), background: :numbered(160), bold: true }
 
-// A longer name is cut short on a tile, and shown whole in messages.
+// A longer name is cut short on a tile, and in a rejection that wouldn't fit otherwise.
 pub const max_name_width = 14
 
 // A heading has colored text on black, so that it isn't taken for one of the cells beside it.

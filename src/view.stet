@@ -23,6 +23,7 @@ const message_rows = 4
 
 const margin = 1
 const title_rows = 1
+const least_key_rows = 1
 const least_board_rows = 3  // a caption, the headings and one row
 const board_gap = 2
 const collapse_beat = 100ms
@@ -112,15 +113,15 @@ fn game_screen(game: Game, edit display: Display, columns: Size, rows: Size) {
 
   keys = game_key_list(game)
   message_room = rows - title_rows - least_board_rows - tui.wrap(keys, columns).size
+  most_rows = rows - title_rows - least_key_rows
 
-  // The keys and the hint share the rows that a rejection or the help leaves. The keys always get
-  // one.
-  spare_rows = rows - title_rows - messages.reserved_rows(game, columns, message_room)
-  shows_hint = display.shows_hint and spare_rows > 1
-  key_rows = max(spare_rows - Int(shows_hint), 1)
+  // The keys and the hint share the rows that a rejection or the help leaves.
+  spare_rows = rows - title_rows - messages.reserved_rows(game, columns, message_room, most_rows)
+  shows_hint = display.shows_hint and spare_rows > least_key_rows
+  key_rows = max(spare_rows - Int(shows_hint), least_key_rows)
 
   ui.row(() => {
-    ui.column(width: :fill, () => messages.show(game, shows_hint, columns, message_room))
+    ui.column(width: :fill, () => messages.show(game, shows_hint, columns, message_room, most_rows))
     ui.column(height: :fixed(message_rows), () => {})  // This props the row open.
   })
 
