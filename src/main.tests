@@ -142,3 +142,13 @@ test "an element can have a setting's name" {
   give_table("* e lanes:\ne e lanes:\nlanes: lanes: e")
   expect main() == 0 and Stdout.out == "table.txt: a group of 2 elements, into 2 lanes\n"
 }
+
+test "a name that's drawn just as another is refused, with or without --check" {
+  run_as_written()
+  if each(false, true) { Env.arguments.push("--check") }
+  fourth = "a{each("\u{fff9}", "\u{600}", "\u{1161}", "\u{200b}\u{304}")}"
+  give_table(cyclic_table(["e", "a", "b", fourth]))
+  Stdin.after(1s, "q")
+  expect main() == 1 and Stdout.out.is_empty()
+  expect Log.lines == ["symmetries: table.txt: line 1: {fourth} heads two columns"]
+}

@@ -167,3 +167,8 @@ test "a line that begins with an element is a row, however much it looks like a 
   expect parse("* {key} {colon}\n{key} {colon} {key}\n{colon} {key} {colon}").table.rows
     == [[1, 0], [0, 1]]
 }
+
+test "an accent, a Cyrillic letter or a Korean vowel that's drawn makes a new name" {
+  expect refusal(cyclic_table(["e", "a", "b", each("a\u{304}", "\u{430}")])) == "accepted"
+  expect refusal(cyclic_table(["\u{1100}\u{1161}", "\u{1100}\u{1165}"])) == "accepted"
+}
