@@ -103,12 +103,14 @@ test "an accent with no letter before it isn't drawn, so it doesn't make a new n
   expect refusal("* a \u{301}a") == "line 1: \u{301}a heads two columns"
 }
 
-// What a reader sees of a name on a tile that has room to spare.
-fn seen_on_tile(name: Str) -> Text {
+// The very characters that are drawn for a name, on a tile that has room to spare.
+fn drawn_on_tile(name: Str) -> Text {
   var frame = tui.Frame.new((30, 1))
   Tile { text: name, lane: none }.draw(edit frame, Area { left: 0, top: 0, width: 30 })
-  appearance(frame.text().trim())
+  frame.text().trim()
 }
+
+fn seen_on_tile(name: Str) -> Text { appearance(drawn_on_tile(name)) }
 
 // After twelve columns of a name, these fall on either side of where it's cut.
 table Ending | text: Str {
@@ -171,4 +173,46 @@ test "a line that begins with an element is a row, however much it looks like a 
 test "an accent, a Cyrillic letter or a Korean vowel that's drawn makes a new name" {
   expect refusal(cyclic_table(["e", "a", "b", each("a\u{304}", "\u{430}")])) == "accepted"
   expect refusal(cyclic_table(["\u{1100}\u{1161}", "\u{1100}\u{1165}"])) == "accepted"
+}
+
+test "a character that isn't drawn never makes a new name, and any other mark does" {
+  for code in 0..0xe1000 {
+    char = Char.of(u32(code)) else continue
+    if unicode.char_width(char) > 0 or char.is_space() { continue }
+
+    name = "a{char}"
+    is_new = drawn_on_tile(name) != "a" and not unicode.is_default_ignorable(char)
+    expect (refusal(cyclic_table(["a", name])) == "accepted")
+      == (is_new and not char.is_unsafe_to_print())
+  }
+}
+
+const heap: Text = "\u{304}".repeat(15)
+
+// Whether one of these is drawn can depend on what comes before it.
+table Mark         | text: Str {
+  no_mark          | ""
+  accent           | "\u{304}"
+  heap_of_accents  | heap
+  zero_width_space | "\u{200b}"
+  annotation       | "\u{fff9}"
+  number_sign      | "\u{600}"
+  korean_consonant | "\u{1100}"
+  korean_vowel     | "\u{1161}"
+}
+
+test "no two names that are accepted are drawn alike, whether or not they're cut" (
+  marks: [[Mark; 3]; 2],
+  is_long: Bool,
+) {
+  (start, ends) = if is_long {
+    ("quarter", ["_turns_left", "_turns_right"])
+  } else {
+    ("a", ["", ""])
+  }
+
+  names = [0, 1].map(at => "{start}{marks[at].map(mark => mark.text).join("")}{ends[at]}")
+  if refusal(cyclic_table(names)) == "accepted" {
+    expect drawn_on_tile(names[0]) != drawn_on_tile(names[1])
+  }
 }
