@@ -60,7 +60,7 @@
 - A simple group with no `lanes` setting gets one puzzle, with a lane for each element.
 - A file's rows may come in any order, and its identity needn't be first. Names are compared exactly,
   and can't be invisible, hold control characters or begin with #. Two names can't differ only in
-  invisible characters, or in how an accent was typed.
+  invisible characters, in characters that the board doesn't draw, or in how an accent was typed.
 - `title`, `lanes` and `hint` may have spaces or tabs before the colon. After the heading, one of them is
   refused with its line, unless the line's first word is an element, which makes it a row.
 - Any other line with a space before its colon, such as `lane : 2`, is read as the heading, since any word

@@ -61,7 +61,8 @@ or a number of lanes that can't be won, is refused with the reason and exit code
 the numbers that you leave out with + and -, and get your hint there too.
 
 The board has 14 columns for a name, and cuts a wider one to fit, ellipsis included. A file is refused
-if two names would then look the same, as rotate_clockwise_0 and rotate_clockwise_90 would.
+if two names would then look the same, as rotate_clockwise_0 and rotate_clockwise_90 would, or if they
+only differ in characters that are invisible or aren't drawn.
 
 There are three limits:
 - Look-alike letters, such as Latin a and Cyrillic а, are different names.
@@ -114,9 +115,8 @@ keys and the drawing are only tested. No proof says how long anything takes.
   number that can be won, above 1 and below the group's size.
 - The search for a win finds one whenever there is one. It always ends, and can't crash unless the
   program runs out of stack or memory.
-- No two names are the same once they're cut to 14 columns and the characters that are known to be
-  invisible are left out. That they look different on the screen is only tested, and isn't always so: a
-  few rare invisible characters get through, and so do look-alikes such as Latin a and Cyrillic а.
+- No two names are drawn as the same characters in a space of 14 columns, even once the characters that
+  are known to be invisible are left out. That the board draws them in that way is only tested.
 
 **Checked at run time:** that each built-in table is a group, and that its number of lanes can be won.
 

@@ -2,9 +2,7 @@
 import unicode
 import extra/tui
 import ./group { Table }
-import ./tile
-
-const blank_braille = '\u{2800}'
+import ./tile { appearance }
 
 pub type LaneCounts = List<Size> where it.size > 0
 
@@ -40,11 +38,16 @@ pub fn parse(text: Str) -> TableFile {
 
 spec fn look_different(names: [Text]) -> Bool {
   every later, name in names {
-    every earlier in 0..later { on_the_board(names[earlier]) != on_the_board(name) }
+    every earlier in 0..later {
+      when_cut(names[earlier]) != when_cut(name)
+        and on_the_board(names[earlier]) != on_the_board(name)
+    }
   }
 }
 
-spec fn on_the_board(name: Text) -> Text { appearance(tui.truncate(name, 14)) }
+spec fn when_cut(name: Text) -> Text { appearance(tui.truncate(name, 14)) }
+
+spec fn on_the_board(name: Text) -> Text { tile.reading(name, 14) }
 
 // Leaves out blank lines, comments and a byte-order mark.
 fn content_lines(text: Str) -> List<Line> {
@@ -100,29 +103,41 @@ fn read_heading(line: Line) -> Map<Text, Size> {
     fail line.refusal("expected a corner such as *, and then the elements")
   }
 
-  var elements = Map<Text, Size>(), seen = Set<Text>(), names_by_label = Map<Text, Text>()
+  var elements = Map<Text, Size>(), seen = Set<Text>()
+  var names_by_label = Map<Text, Text>(), names_by_reading = Map<Text, Text>()
   for position, name in line.rest {
     invariant look_different(elements.keys())
-    invariant every earlier in elements.keys() { names_by_label.has(on_the_board(earlier)) }
+    invariant every earlier in elements.keys() {
+      names_by_label.has(when_cut(earlier)) and names_by_reading.has(on_the_board(earlier))
+    }
 
     if not is_name(name) { fail line.refusal("{name} can't be an element's name") }
     shown = appearance(name)
     if seen.has(shown) { fail line.refusal("{name} heads two columns") }
     seen.add(shown)
 
+    // Neither of these covers the other, since an invisible character can hide the accent after it.
     label = appearance(tui.truncate(name, tile.max_name_width))
-    if names_by_label.get(label) is some(earlier) {
-      fail line.refusal(
-        "{earlier} and {name} need shortening, since they look the same once they're cut to the "
-          + "board's {tile.max_name_width} columns"
-      )
+    reading = tile.reading(name, tile.max_name_width)
+    if (names_by_label.get(label) else names_by_reading.get(reading)) is some(earlier) {
+      fail line.refusal(why_alike(earlier, name))
     }
 
     names_by_label[label] = name
+    names_by_reading[reading] = name
     elements[name] = position
   }
 
   elements
+}
+
+fn why_alike(earlier: Str, name: Str) -> Text {
+  if max(tui.display_width(earlier), tui.display_width(name)) <= tile.max_name_width {
+    return "{name} heads two columns"
+  }
+
+  "{earlier} and {name} need shortening, since they look the same once they're cut to the "
+    + "board's {tile.max_name_width} columns"
 }
 
 // A name has to be visible, and its row mustn't look like a comment.
@@ -130,16 +145,6 @@ fn is_name(word: Str) -> Bool {
   not appearance(word).is_empty()
     and not word.starts_with("#")
     and not word.char_list().any(char => char.is_unsafe_to_print())
-}
-
-// What's left of a name on the screen. An accent looks the same however it was typed, and isn't
-// drawn if there's nothing before it.
-fn appearance(name: Str) -> Text {
-  visible = unicode
-    .split_where(name, char => unicode.is_default_ignorable(char) or char == blank_braille)
-    .join("")
-  (_, drawn) = unicode.split_prefix_where(visible, char => tui.display_width("{char}") == 0)
-  unicode.nfc(drawn)
 }
 
 fn read_rows(lines: [Line], elements: Map<Text, Size>) -> Table {
