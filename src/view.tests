@@ -1819,3 +1819,38 @@ test "whatever the names, a rejection is all there or the window is too small an
     }
   }
 }
+
+const widen = "Widen the window"
+
+fn rotations() -> List<Text> { [0, 90, 180, 270].map(angle => "rotate_by_{angle}") }
+
+test "a table whose products would read the same asks for a wider window, and play goes on" {
+  var player = in_table(rotations(), (each(40, 50), 14))
+  screen = player.read_after("")
+  expect screen.lines()[1].ends_with(widen) and screen.contains("> rotate_by_0")
+  expect not screen.contains("Row · column") and screen.contains("q quit")
+  expect screen.lines()[2..7].all(line => not line.contains("…"))
+
+  expect not player.read_after("12n").contains(widen)
+  expect player.board().table[0].map(label => label.text) == ["1", "2", "?", "?"]
+  expect player.read_after("n").contains(widen)
+
+  expect player.read_after("12\r").contains("Solved!") and not player.wait().contains(widen)
+  expect player.board().table.map(row => row.map(label => label.text).join(" "))
+    == ["1 2", "1 1 2", "2 2 1"]
+
+  _ = player.press(" ")
+  expect player.wait().contains(widen)
+}
+
+test "at 60 columns, that table has whole names" {
+  var player = in_table(rotations(), (60, 14))
+  screen = player.read_after("")
+  expect screen.contains("rotate_by_270 rotate_by_270\n") and not screen.contains(widen)
+}
+
+test "a narrow table still shows if its cut names differ" {
+  var player = in_table(["identity", "quarter_turn", "half_turn", "three_quarters"], (40, 14))
+  expect player.read_after("").lines()[3..7].map(line => line.cut_last(' ').1 else "")
+    == ["i…", "q…", "h…", "t…"]
+}
