@@ -1854,3 +1854,53 @@ test "a narrow table still shows if its cut names differ" {
   expect player.read_after("").lines()[3..7].map(line => line.cut_last(' ').1 else "")
     == ["i…", "q…", "h…", "t…"]
 }
+
+// These look alike in twos, or take up more or less room than their size suggests.
+const name_parts: List<Text> = ["a", "b", "rotate_", "回", "…", "\u{e9}", "e\u{301}", "\u{fff9}"]
+
+test "the board never draws two elements alike, at any width" (seed: u64) {
+  var rng = random.new(seed)
+  names = List.filled_by(4, _ => {
+    List.filled_by(rng.between(1, 8), _ => name_parts[rng.below(name_parts.size)]).join("")
+  })
+
+  // With a lane for each element, a word's color says which element it stands for.
+  puzzles = lesson.puzzles("lanes: 4\n{cyclic_table(names)}", "") catch _ { return }
+  var player = Attempt { puzzle: puzzles[0], digits: [1, 2, 3, 4] }.play("")
+  for columns in 38..=70 {
+    player.session.resize((columns, rng.between(9, 24)))
+    var colors = Map<Text, tui.Color>()
+    frame = player.press([down, "s", "d", "a"][rng.below(4)])
+    for run in frame.runs()[..frame.rows - message_rows - 2].flat_map(row => row) {
+      color = run.style.background
+      if not [Size(0), 1, 2, 3].any(lane => color == tile.lane_color(lane)) { continue }
+      for word in run.text.words() { expect colors.get_or_insert(word, color) == color }
+    }
+  }
+}
+
+test "the table gives way exactly when its cut names would be the same" (seed: u64) {
+  var rng = random.new(seed)
+  start = "_".repeat(rng.below(13))
+  names = ["a", "b", "c", "d"].map(letter => {
+    "{start.first_bytes(rng.between(1, 20))}{letter}{"_".repeat(rng.below(9))}"
+  })
+
+  // These are as long, and differ from their first letters. They show where each name is cut.
+  plain_names = List.filled_by(4, at => "{at}{names[at][1..]}")
+  var player = in_table(names, (80, 24)), plain = in_table(plain_names, (80, 24))
+  for columns in 40..=70 {
+    player.session.resize((columns, 24))
+    plain.session.resize((columns, 24))
+    cut = List.filled_by(4, at => {
+      cell = plain.board().table[at + 1][1].text
+      if cell.strip_suffix("…") is some(kept) { "{names[at][..kept.size]}…" } else { names[at] }
+    })
+
+    if Set.of(cut).size < 4 {
+      expect player.read_after("").contains(widen)
+    } else {
+      expect player.board().table[1..].map(row => row[1].text) == cut
+    }
+  }
+}
