@@ -16,7 +16,8 @@
 6. **Every puzzle that I'm given can be won.**
 7. **If I'm told that a number of lanes can't be won, it can't.** The numbers that I'm offered in its
    place are all those that can.
-8. **I can tell the elements apart.** No two in an accepted file look the same at the board's 14 columns.
+8. **I can tell the elements apart.** The board never draws two of their names as the same characters, at
+   any size of window.
 9. **I never have to guess at a rejection.** In any puzzle, at any size of window, I see both of its
    products and their lanes, or I'm asked to enlarge the window.
 10. **Resizing is safe.** It never changes my sorting, my verdict or what I've solved.
@@ -72,7 +73,9 @@
 - A name that's wider than 14 columns is cut short in the lanes and the table. A rejection has whole names
   if it then fits between the title and one row of keys, and otherwise they're all cut in the same way.
   Whatever is cut short on the board ends in an ellipsis. A narrow window cuts the table's cells shorter
-  still, to as little as one letter and an ellipsis, and the game doesn't ask for more columns.
+  still, for as long as they all differ.
+- "Widen the window" replaces the table's caption too, and goes by all of the group's elements, whether or
+  not they're in view. While it shows, w a s d still scroll the table behind it.
 - If several names look the same once they're cut, the refusal gives the first in the heading that looks
   like an earlier one, and that earlier one, both in full.
 - The request to enlarge the window wraps, and is cut short if it still doesn't fit. A collapse waits

@@ -41,6 +41,10 @@ a normal subgroup, it also shows why. Help stops at 64 elements, and in a larger
 The window needs at least 40 columns and 10 rows. A smaller one shows only "Enlarge the window to 40 by
 10". Meanwhile q still quits, the game's other keys do nothing, and the game waits as you left it.
 
+A narrow window cuts long names short in the table. If two would then read the same, "Widen the window"
+shows in the table's place. You can still play, n shows the table with lane numbers, and a win still
+collapses into the small table.
+
 ## Your own table
 
     # The three settings are optional, and come before the table.
@@ -122,6 +126,7 @@ keys and the drawing are only tested. No proof says how long anything takes.
 
 **Only tested:**
 - That the screen shows the lanes, both tables, the colors, a rejection's cells and the messages truly.
+- That the board never draws two names alike, and asks for a wider window just when the table would.
 - The help's wording and its stars.
 - What each key does, including which keys close the help.
 - Which hint an added puzzle gets.

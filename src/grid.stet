@@ -46,6 +46,11 @@ pub fn Scale.last_corner(self, room: (Size, Size), count: Size) -> Corner {
   }
 }
 
+// The first column is shown even if it doesn't fit, so it may have fewer columns than `width`.
+pub fn Scale.shown_width(self, columns: Size) -> Size {
+  (columns - @heading_width - 1).clamp(0, @width)
+}
+
 // The rows and the columns have the same headings. `cell` takes a row and a column.
 pub fn draw(
   edit frame: Frame,

@@ -79,6 +79,10 @@ pub fn scroll_to_clash(game: Game, edit display: Display) {
 
 pub fn draw(edit frame: Frame, game: Game, display: Display) {
   layout = Layout.new(game, display, (frame.columns, frame.rows))
+  if is_too_narrow(game, display, layout) {
+    return frame.put(0, 0, "Widen the window", Style { color: :yellow, bold: true })
+  }
+
   corner = display.corner.moved((0, 0), layout.last_corner)
   var inner = Frame.new(layout.room)
   if shown_quotient(game, display) is some(quotient) {
@@ -89,6 +93,18 @@ pub fn draw(edit frame: Frame, game: Game, display: Display) {
 
   frame.put(0, 0, tui.truncate(caption(game, display, layout), frame.columns), Style { dim: true })
   frame.put_frame(0, caption_rows, inner)
+}
+
+// Whether two elements would read the same in the table, wherever it's scrolled to.
+fn is_too_narrow(game: Game, display: Display, layout: Layout) -> Bool {
+  if display.shows_lane_numbers or shown_quotient(game, display) is not none { return false }
+
+  // If no name is cut shorter than in the lanes, they all differ, or the file would be refused.
+  width = layout.scale.shown_width(layout.room.0)
+  if width >= label_width(game, display) { return false }
+
+  readings = game.puzzle.topic.elements.map(element => tile.reading(element.name, width))
+  Set.of(readings).size < readings.size
 }
 
 fn caption(game: Game, display: Display, layout: Layout) -> Text {

@@ -761,7 +761,7 @@ fn with_names(number: Size, names: [Text], size: (Int, Int)) -> Player {
 }
 
 test "a product isn't cut down to another element's name" {
-  var player = with_names(0, ["stay", "turn", "turn_halfway", "turn_back"], (40, 24))
+  var player = with_names(0, ["stay", "turn", "turn_halfway", "go_back"], (40, 24))
   expect player.read_after("").contains("turn_halfway tur…\n")
 }
 
