@@ -152,3 +152,14 @@ test "a name that's drawn just as another is refused, with or without --check" {
   expect main() == 1 and Stdout.out.is_empty()
   expect Log.lines == ["symmetries: table.txt: line 1: {fourth} heads two columns"]
 }
+
+test "a table whose corner is # is refused with the line that was read as its heading" {
+  run_as_written()
+  (text, number) = each(("# e a\ne e a\na a e", 2), ("title: Two\n# e a\na a e\ne e a", 3))
+  give_table(text)
+  expect main() == 1
+  expect Log.lines == [
+    "symmetries: table.txt: line {number} was read as the heading, but it looks like a row. The "
+      + "heading may be missing, and # can't be a corner because it begins a comment",
+  ]
+}

@@ -216,3 +216,7 @@ test "no two names that are accepted are drawn alike, whether or not they're cut
     expect drawn_on_tile(names[0]) != drawn_on_tile(names[1])
   }
 }
+
+test "an element can be the corner, and a comment can look like a heading" {
+  expect parse(each("e e a\ne e a\na a e", "# e a\n{pair}")) == parse(pair)
+}
