@@ -1,3 +1,4 @@
+import random
 import ./helpers { cyclic_table }
 import ./tile { Area, Tile }
 
@@ -219,4 +220,24 @@ test "no two names that are accepted are drawn alike, whether or not they're cut
 
 test "an element can be the corner, and a comment can look like a heading" {
   expect parse(each("e e a\ne e a\na a e", "# e a\n{pair}")) == parse(pair)
+}
+
+test "whichever line is lost, and whatever the order, the refusal is true of the file" (seed: u64) {
+  var rng = random.new(seed)
+  names = List.filled_by(rng.between(2, 6), number => "g{number}")
+  var lines = cyclic_table(names).lines().map(text => "{text}")
+  rng.shuffle(edit lines[1..])
+
+  // The line is left blank or made a comment, so the others keep their numbers.
+  lost = rng.below(lines.size)
+  line = copy lines[lost]
+  (name, products) = line.cut(' ')
+  lines[lost] = ["", "# {products else ""}"][rng.below(2)]
+  notes = rng.below(3)
+  reason = refusal("# A note\n".repeat(notes) + lines.join("\n"))
+  if lost == 0 {
+    expect reason.starts_with("line {notes + 2} was read as the heading")
+  } else {
+    expect reason == "{name} has no row"
+  }
 }
