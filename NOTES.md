@@ -64,8 +64,11 @@
   invisible characters, in characters that the board doesn't draw, or in how an accent was typed.
 - `title`, `lanes` and `hint` may have spaces or tabs before the colon. After the heading, one of them is
   refused with its line, unless the line's first word is an element, which makes it a row.
-- Any other line with a space before its colon, such as `lane : 2`, is read as the heading, since any word
+- Any other line with a space before its colon, such as `lane : 2`, is read as the heading, since `lane`
   can be a corner and `:` can be an element. The refusal then blames the line after it.
+- Of several missing rows, the refusal is about the first in the heading. If that element is also the corner,
+  it gives the line that was read as the heading, and says that the heading may be missing and that # can't
+  be a corner.
 - There's no limit on a group's size, or on the number of lanes. Colors repeat after the twelfth lane, or
   after the sixth on a terminal with 16 colors. So with more than six lanes, on any terminal, the
   instructions first say that colors may repeat and that n tells the lanes apart. The table still opens

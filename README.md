@@ -58,7 +58,8 @@ collapses into the small table.
     b  b  c  e  a
     c  c  b  a  e
 
-The heading is a corner mark and then the elements. Each row is an element and then its products.
+The heading is a corner mark and then the elements. A line that begins with # is a comment, so a corner
+can't begin with #, and it can't hold a colon either. Each row is an element and then its products.
 Put spaces or tabs between names. `lanes` can list several numbers, for a puzzle each. Without it,
 you get every number that can be won, apart from 1 and the group's size. A table that isn't a group,
 or a number of lanes that can't be won, is refused with the reason and exit code 1. Players can reach

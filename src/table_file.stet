@@ -33,7 +33,11 @@ pub fn parse(text: Str) -> TableFile {
 
   settings = read_settings(lines[..top])
   elements = read_heading(lines[top])
-  TableFile { settings, names: elements.keys(), table: read_rows(lines[top + 1..], elements) }
+  TableFile {
+    settings,
+    names: elements.keys(),
+    table: read_rows(lines[top], lines[top + 1..], elements),
+  }
 }
 
 spec fn look_different(names: [Text]) -> Bool {
@@ -147,7 +151,7 @@ fn is_name(word: Str) -> Bool {
     and not word.char_list().any(char => char.is_unsafe_to_print())
 }
 
-fn read_rows(lines: [Line], elements: Map<Text, Size>) -> Table {
+fn read_rows(heading: Line, lines: [Line], elements: Map<Text, Size>) -> Table {
   var found = Map<Size, List<Size>>()
   for line in lines {
     if not elements.has(line.first) and line.is_known_setting() {
@@ -168,10 +172,20 @@ fn read_rows(lines: [Line], elements: Map<Text, Size>) -> Table {
 
   var rows = List<List<Size>>()
   for name, element in elements {
-    rows.push(found.swap_remove(element) else fail Refusal { reason: "{name} has no row" })
+    rows.push(found.swap_remove(element) else fail missing_row(heading, name))
   }
 
   Table.new(rows)
+}
+
+// In a file with no heading, the first row is taken for it, and that row's name for the corner.
+fn missing_row(heading: Line, name: Str) -> Refusal {
+  if name != heading.first { return Refusal { reason: "{name} has no row" } }
+
+  Refusal {
+    reason: "line {heading.number} was read as the heading, but it looks like a row. The heading may "
+      + "be missing, and # can't be a corner because it begins a comment",
+  }
 }
 
 fn look_up(line: Line, name: Str, elements: Map<Text, Size>) -> Size {
