@@ -1904,3 +1904,22 @@ test "the table gives way exactly when its cut names would be the same" (seed: u
     }
   }
 }
+
+test "a rejection whose cells are far apart scrolls to one of them, and so does coming back" {
+  var player = Player.new((40, 10))
+  _ = player.press("{down.repeat(5)}\r310100100101")
+  for keys in ["\r", "{escape}\r", "+-"] {
+    screen = player.read_after(keys)
+    expect screen.contains("! 1h · 11h = 0h in lane 3 .\n! 3h · 3h = 6h in lane 1 .")
+
+    [headings, row] = Board.of(player.press("").runs()[..4].map(runs => labels_in(runs))).table
+      else panic("there's one row")
+    column = row[1..].find_where(cell => cell.is_flagged) else panic("nothing is flagged")
+    expect "{row[0].text} · {headings[column].text}" is "1h · 11h" | "3h · 3h"
+  }
+}
+
+test "a cell that the window cuts short still has its flag" {
+  var player = in_table(["identity", "quarter_turn", "half_turn", "three_quarters"], (40, 14))
+  expect player.read_after("1122\r").lines()[3].ends_with("identity !i…")
+}
