@@ -1923,3 +1923,45 @@ test "a cell that the window cuts short still has its flag" {
   var player = in_table(["identity", "quarter_turn", "half_turn", "three_quarters"], (40, 14))
   expect player.read_after("1122\r").lines()[3].ends_with("identity !i…")
 }
+
+// How many columns of the table the second product is to the left of the first, if it's below it.
+fn Attempt.crossing(self) -> Int {
+  var game = Game.new(@puzzle)
+  for digit in @digits {
+    game.move_to(Size.of(digit - 1))
+    game.select_next()
+  }
+
+  game.check()
+  some(:rejected(clash)) = game.verdict else return -1
+  (from, to) = (clash.second.right, clash.first.right)
+  if from < to { @digits[from..to].count(digit => digit == @digits[to]) } else { 0 }
+}
+
+test "wherever a rejection's cells are, a table that scrolls to it shows a flag" (seed: u64) {
+  var rng = random.new(seed)
+  puzzle = if rng.below(2) == 0 {
+    some_renamed_puzzle(edit rng)
+  } else {
+    catalog.puzzles()[rng.between(8, 10)]
+  }
+
+  // In most clashes, the first cell is above the second and to its left. This looks for others.
+  attempts = List.filled_by([1, 300][rng.below(2)], _ => Attempt {
+    puzzle,
+    digits: puzzle.topic.elements.map(
+      _ => Size(min([0, 0, 1, 1, 2, 3][rng.below(6)], puzzle.lane_count))
+    ),
+  })
+
+  attempt = attempts.max_by(other => other.crossing()) else panic("there's at least one")
+  if not attempt.has_clash() { return }
+  var player = attempt.play("")
+  for size in [(40, 10), (40, 14), playable_size(edit rng)] {
+    player.session.resize(size)
+    keys = ["\r", "\r{escape}\r", "\r-+", "n\r"][rng.below(4)]
+    board = player.read_after("{"sd".repeat(rng.below(12))}{keys}").cut_text("\nNo:").0
+    shows_products = board.lines().size > 3 and not board.contains(widen)
+    expect board.contains("!") == shows_products
+  }
+}
