@@ -35,7 +35,8 @@
   A rejection doesn't come back when the help closes, but Enter shows it again.
 - A sorting is rejected whenever two products clash, even if some elements are unsorted. An unfinished
   sorting with no clash is "Not finished", and the game says what's missing.
-- A rejection's two cells needn't be in view together, since its message gives both products.
+- When the table scrolls to a rejection, at least one of its two cells is in view, if any product is. That
+  lasts until the player scrolls, even through a resize. A cell's flag goes before it if there's no room after.
 - Help's step is for the picked element if that's unsorted, or else for the first unsorted one. It gives
   the lowest lane that can still win, with "must" if no other can. Following it picks the element after
   the one that it placed.

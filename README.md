@@ -128,6 +128,7 @@ keys and the drawing are only tested. No proof says how long anything takes.
 **Only tested:**
 - That the screen shows the lanes, both tables, the colors, a rejection's cells and the messages truly.
 - That the board never draws two names alike, and asks for a wider window just when the table would.
+- That a table that scrolls to a rejection shows one of its flagged cells.
 - The help's wording and its stars.
 - What each key does, including which keys close the help.
 - Which hint an added puzzle gets.

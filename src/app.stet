@@ -1,6 +1,6 @@
 // All the games, and which one is open.
 import ./game { Game }
-import ./grid { Corner }
+import ./grid { Cell, Corner }
 import ./puzzle { Direction, Puzzle }
 import ./sorting { can_be_won }
 
@@ -14,6 +14,7 @@ pub data Display {
   shows_hint: Bool = false,
   shows_lane_numbers: Bool = false,  // in place of names, for those who can't go by color
   corner: Corner = Corner {},
+  sought_cells: List<Cell> = [],  // one is kept in view, until the player scrolls
   collapse: Collapse = 0,
   collapse_goal: Collapse = collapse_steps,
 }

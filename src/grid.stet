@@ -9,6 +9,8 @@ pub data Scale { heading_width: Size, width: Size, height: Size, has_row_gaps: B
 // The first row and column that are shown, in a table that's too large to show whole.
 pub data Corner { row: Size = 0, column: Size = 0 }
 
+pub data Cell { row: Size, column: Size }
+
 const max_cell_height = 3
 
 // A cell's flag goes in the gap to its right, so the last cell needs that gap too.
@@ -35,6 +37,17 @@ pub fn Corner.moved(self, by: (Int, Int), last: Corner) -> Corner {
     row: (min(@row, last.row) + by.0).clamp(0, last.row),
     column: (min(@column, last.column) + by.1).clamp(0, last.column),
   }
+}
+
+// Stays put if any of these cells is in view, and otherwise goes to the first. The table has
+// `count` rows and columns.
+pub fn Corner.showing_one_of(self, cells: [Cell], last: Corner, count: Size) -> Corner {
+  first = cells.first() else return self
+  is_shown = cells.any(cell => {
+    0 <= cell.row - @row < count - last.row and 0 <= cell.column - @column < count - last.column
+  })
+
+  if is_shown { self } else { Corner {}.moved((first.row, first.column), last) }
 }
 
 // The corner when the table is scrolled all the way down and to the right.
@@ -104,7 +117,9 @@ fn draw_row(
     shown = cell(column)
     shown.draw(edit frame, band.area(left, width))
     if shown.is_flagged {
-      frame.put(left + scale.width, band.top + (band.height - 1) / 2, "!", tile.flag_style)
+      // If the frame has no room after the cell, its flag goes in the gap before it.
+      flag_column = if left + scale.width < frame.columns { left + scale.width } else { left - 1 }
+      frame.put(flag_column, band.top + (band.height - 1) / 2, "!", tile.flag_style)
     }
   }
 }

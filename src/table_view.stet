@@ -2,7 +2,7 @@
 import extra/tui { Frame, Style }
 import ./app { Collapse, Display, collapse_steps }
 import ./game { Game }
-import ./grid { Corner, Scale }
+import ./grid { Cell, Corner, Scale }
 import ./group { Group }
 import ./sorting { Product }
 import ./tile { Tile }
@@ -23,7 +23,7 @@ fn label_width(game: Game, display: Display) -> Size {
 
 fn number_width(game: Game) -> Size { "{game.puzzle.lane_count}".size }
 
-data Layout { room: (Size, Size), scale: Scale, last_corner: Corner }
+data Layout { room: (Size, Size), scale: Scale, corner: Corner, last_corner: Corner }
 
 fn Layout.new(game: Game, display: Display, size: (Size, Size)) -> Layout {
   room = (size.0, Size(max(size.1 - caption_rows, 0)))
@@ -36,7 +36,10 @@ fn Layout.new(game: Game, display: Display, size: (Size, Size)) -> Layout {
     count = quotient.size()
   }
 
-  Layout { room, scale, last_corner: scale.last_corner(room, count) }
+  last_corner = scale.last_corner(room, count)
+  corner = display.corner.moved((0, 0), last_corner)
+    .showing_one_of(display.sought_cells, last_corner, count)
+  Layout { room, scale, corner, last_corner }
 }
 
 fn shown_quotient(game: Game, display: Display) -> read Group? {
@@ -62,18 +65,29 @@ fn shrinking(first: Int, last: Size, collapse: Collapse) -> Size {
 
 // Scrolls a table that's drawn at this size, by some rows and columns.
 pub fn scroll(game: Game, edit display: Display, size: (Size, Size), by: (Int, Int)) {
-  display.corner = display.corner.moved(by, Layout.new(game, display, size).last_corner)
+  layout = Layout.new(game, display, size)
+  display.corner = layout.corner.moved(by, layout.last_corner)
+  display.sought_cells = []
 }
 
-// Scrolls to the cells that a rejection names, in case the table doesn't fit.
+// Scrolls to the cells that a rejection names, in case the table doesn't fit. This corner shows
+// both if any does, but it may show neither, and that depends on the size that the table gets.
 pub fn scroll_to_clash(game: Game, edit display: Display) {
   some(:rejected(clash)) = game.verdict else return
   order = game.sorting.in_lane_order()
-  row = order.find_where(left => left == clash.first.left or left == clash.second.left)
-  column = order.find_where(right => right == clash.first.right or right == clash.second.right)
+  (first, second) = (cell_of(clash.first, order), cell_of(clash.second, order))
   display.corner = Corner {
-    row: row else panic("every element has a row"),
-    column: column else panic("every element has a column"),
+    row: min(first.row, second.row),
+    column: min(first.column, second.column),
+  }
+
+  display.sought_cells = [first, second]
+}
+
+fn cell_of(product: Product, order: [Size]) -> Cell {
+  Cell {
+    row: order.find(product.left) else panic("every element has a row"),
+    column: order.find(product.right) else panic("every element has a column"),
   }
 }
 
@@ -83,12 +97,11 @@ pub fn draw(edit frame: Frame, game: Game, display: Display) {
     return frame.put(0, 0, "Widen the window", Style { color: :yellow, bold: true })
   }
 
-  corner = display.corner.moved((0, 0), layout.last_corner)
   var inner = Frame.new(layout.room)
   if shown_quotient(game, display) is some(quotient) {
-    draw_lanes(edit inner, quotient, layout.scale, corner)
+    draw_lanes(edit inner, quotient, layout.scale, layout.corner)
   } else {
-    draw_elements(edit inner, game, display, layout.scale, corner)
+    draw_elements(edit inner, game, display, layout.scale, layout.corner)
   }
 
   frame.put(0, 0, tui.truncate(caption(game, display, layout), frame.columns), Style { dim: true })
