@@ -94,3 +94,8 @@ test "whichever cell has a typo, the reason that's given is true of the file" {
     else => panic("an unknown reason: {reason}")
   }
 }
+
+test "a number of lanes that can't be won is refused, however often it's listed" {
+  expect refusal("lanes: 4 4\n{clock(6)}")
+    == "no sorting into 4 lanes can win. These numbers of lanes can: 1, 2, 3, 6"
+}

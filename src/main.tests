@@ -163,3 +163,12 @@ test "a table whose corner is # is refused with the line that was read as its he
       + "heading may be missing, and # can't be a corner because it begins a comment",
   ]
 }
+
+test "a number of lanes that's listed twice counts once, where it first appears" {
+  run_as_written()
+  Env.arguments.push("--check")
+  give_table("title: Z\nlanes: 3 2 3\n{cyclic_table(["0", "1", "2", "3", "4", "5"])}")
+  expect main() == 0
+    and Stdout.out.lines()
+      == ["Z: a group of 6 elements, into 3 lanes", "Z: a group of 6 elements, into 2 lanes"]
+}

@@ -1965,3 +1965,8 @@ test "wherever a rejection's cells are, a table that scrolls to it shows a flag"
     expect board.contains("!") == shows_products
   }
 }
+
+test "the list has one puzzle for a number of lanes that a file gives twice" {
+  var player = in_file("lanes: 3 2 {each("3", "03", "2 2 3")}", 6)
+  expect player.listed() == ["Z 6 3", "Z 6 2"]
+}
