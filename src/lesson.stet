@@ -7,7 +7,16 @@ import ./table_file { Refusal, Settings, TableFile }
 import ./topic { Element, Topic }
 
 pub fn puzzles(text: Str, default_title: Str) -> List<Puzzle> {
+  // **My file never gives me the same puzzle twice.**
+  claim if succeeds { has_no_repeats(result) }
+
   from_file(table_file.parse(text), default_title)
+}
+
+spec fn has_no_repeats(posed: [Puzzle]) -> Bool {
+  every later, puzzle in posed {
+    every earlier in 0..later { posed[earlier].lane_count != puzzle.lane_count }
+  }
 }
 
 fn from_file(file: TableFile, default_title: Str) -> List<Puzzle> {
