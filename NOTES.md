@@ -1,8 +1,7 @@
 # Notes
 
 ## Open questions about the spec
-- **Where should + and - go if a file lists a number twice,** as in `lanes: 2 2 3`? For now, to whichever
-  of those puzzles was open last, so that going back loses nothing (rule 14), or else to the first.
+None.
 
 ## Rules that must always hold
 1. **A right answer always wins.** If I've sorted every element, no lane is empty, and any two lanes
@@ -28,6 +27,7 @@
 14. **Going to another number of lanes and back loses nothing.** My sortings, what I can undo and what
     I've solved are as I left them.
 15. **+ and - never add a puzzle that the list already has.**
+16. **My file never gives me the same puzzle twice.**
 
 ## Other rules
 - A sorting is only judged at Enter. Moving any element takes the verdict away, even a win, and so does

@@ -60,8 +60,8 @@ collapses into the small table.
 
 The heading is a corner mark and then the elements. A line that begins with # is a comment, so a corner
 can't begin with #, and it can't hold a colon either. Each row is an element and then its products.
-Put spaces or tabs between names. `lanes` can list several numbers, for a puzzle each. Without it,
-you get every number that can be won, apart from 1 and the group's size. A table that isn't a group,
+Put spaces or tabs between names. `lanes` can list several numbers, for a puzzle each, and one that's
+listed twice counts once, where it first appears. Without it, you get every number that can be won, apart from 1 and the group's size. A table that isn't a group,
 or a number of lanes that can't be won, is refused with the reason and exit code 1. Players can reach
 the numbers that you leave out with + and -, and get your hint there too.
 
@@ -116,8 +116,9 @@ keys and the drawing are only tested. No proof says how long anything takes.
 **Your own table,** once it's been read from the file
 - It's accepted exactly when it's a group and each number of lanes that you list can be won. If it's said
   not to be a group, the flaw that was found is real.
-- Its puzzles have your table, your names and your numbers of lanes. If you list none, they include every
-  number that can be won, above 1 and below the group's size.
+- Its puzzles have your table, your names and your numbers of lanes, in the order that those first appear.
+  If you list none, they include every number that can be won, above 1 and below the group's size.
+- It never gives the same puzzle twice.
 - The search for a win finds one whenever there is one. It always ends, and can't crash unless the
   program runs out of stack or memory.
 - No two names are drawn as the same characters in a space of 14 columns, even once the characters that

@@ -36,6 +36,8 @@ fn from_file(file: TableFile, default_title: Str) -> List<Puzzle> {
     result.size > 0 and are_asked_for(result, result[0].topic.group, file.settings)
   }
 
+  claim if succeeds { has_no_repeats(result) }
+
   group = Group.check(file.table) catch flaw {
     fail Refusal { reason: "this isn't a group: {explain(file, flaw)}" }
   }
@@ -63,10 +65,17 @@ spec fn offers(puzzles: [Puzzle], lane_count: Int) -> Bool {
 // The puzzles have the listed numbers of lanes, or else all that take some thought and can be won.
 spec fn are_asked_for(puzzles: [Puzzle], group: Group, settings: Settings) -> Bool {
   if settings.lane_counts is some(counts) {
-    puzzles.map(puzzle => puzzle.lane_count) == counts
+    puzzles.map(puzzle => puzzle.lane_count) == first_appearances(counts)
   } else {
     every count in 2..group.size() { offers(puzzles, count) == can_be_won(group, count) }
   }
+}
+
+// Each number counts once, where it first appears.
+spec fn first_appearances(counts: [Size]) -> [Size] {
+  last = counts.last() else return []
+  before = counts[..counts.size - 1]
+  if before.has(last) { first_appearances(before) } else { first_appearances(before) + [last] }
 }
 
 fn from_settings(topic: Frozen<Topic>, settings: Settings) -> List<Puzzle> {
@@ -75,11 +84,18 @@ fn from_settings(topic: Frozen<Topic>, settings: Settings) -> List<Puzzle> {
     result.size > 0 and every puzzle in result { puzzle.topic == topic }
   }
 
-  claim if succeeds { are_asked_for(result, topic.group, settings) }
+  claim if succeeds {
+    are_asked_for(result, topic.group, settings) and has_no_repeats(result)
+  }
 
   lane_counts = settings.lane_counts else return most_interesting(every_puzzle(topic))
   var posed = List<Puzzle>()
-  for lane_count in lane_counts {
+  for at, lane_count in lane_counts {
+    invariant posed.map(puzzle => puzzle.lane_count) == first_appearances(lane_counts[..at])
+    invariant every count: Size { offers(posed, count) == lane_counts[..at].has(count) }
+    invariant has_no_repeats(posed)
+
+    if posed.any(puzzle => puzzle.lane_count == lane_count) { continue }
     posed.push(Puzzle.of(topic, lane_count) else fail unwinnable(topic, lane_count))
   }
 
@@ -104,6 +120,7 @@ fn explain(file: TableFile, flaw: Flaw) -> Text {
 fn every_puzzle(topic: Frozen<Topic>) -> List<Puzzle> {
   claim every count: Size { offers(result, count) == can_be_won(topic.group, count) }
   claim every puzzle in result { puzzle.topic == topic }
+  claim has_no_repeats(result)
 
   // The first puzzle has one lane, and the last has a lane for each element.
   claim result.first()?.lane_count == 1 and result.last()?.lane_count == topic.group.size()

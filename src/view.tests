@@ -1541,17 +1541,14 @@ test "after a win, Enter goes on to an added puzzle, and from the last one to th
 
 test "if a file lists a number twice, going back finds the puzzle that was left" {
   var player = in_file("lanes: 2 2 3", 6)
-  _ = player.press("1{escape}{down}\r22{each("+-", "-+", "++--")}")
-  expect player.app.current == 1 and player.digits() == "220000"
-
-  _ = player.press("{escape}{up}\r+-")
-  expect player.app.current == 0 and player.digits() == "100000"
+  _ = player.press("22{each("+-", "-+", "++--")}")
+  expect player.app.current == 0 and player.digits() == "220000"
 }
 
-test "if neither of a number's two puzzles has been open, + goes to the first" {
+test "+ goes to the one puzzle for a number that's listed twice" {
   var player = in_file("lanes: 2 3 3", 6)
   _ = player.press("+")
-  expect player.app.current == 1 and player.listed().size == 3
+  expect player.app.current == 1 and player.listed().size == 2
 }
 
 test "at 80 by 24, the screen mentions + and -, beside the whole of a built-in title" {
