@@ -124,7 +124,8 @@ keys and the drawing are only tested. No proof says how long anything takes.
 - No two names are drawn as the same characters in a space of 14 columns, even once the characters that
   are known to be invisible are left out. That the board draws them in that way is only tested.
 
-**Checked at run time:** that each built-in table is a group, and that its number of lanes can be won.
+**Checked at run time:** that each built-in table is a group, that its number of lanes can be won, and
+that the list starts with no puzzle twice, which the proof about going straight back relies on.
 
 **Only tested:**
 - That the screen shows the lanes, both tables, the colors, a rejection's cells and the messages truly.

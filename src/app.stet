@@ -29,30 +29,28 @@ pub fn Display.reverse_collapse(edit self) { @collapse_goal = collapse_steps - @
 pub data App {
   games: List<Game>,
   current: Size = 0,
-  opened: List<Size> = [],  // the games that have been open, with the latest last
   is_playing: Bool = false,
   display: Display = Display {},
 } where current < games.size
 
 pub fn App.new(puzzles: [Puzzle]) -> App {
   require not puzzles.is_empty()
+  require every later, puzzle in puzzles {
+    not puzzles[..later].any(other => other.is_same_as(puzzle))
+  }
+
+  claim result.has_no_repeats()
 
   App { games: puzzles.map(puzzle => Game.new(puzzle)) }
 }
 
-// The current game is the latest to have been open, and the previous latest comes just before it.
-spec fn App.has_just_opened(self, before: App) -> Bool {
-  @opened.last() == @current
-    and if before.opened.last() is some(left) and left != @current {
-      @opened.get(@opened.size - 2) == left
-    }
+spec fn App.has_no_repeats(self) -> Bool {
+  every later, game in @games {
+    every earlier in 0..later { not @games[earlier].puzzle.is_same_as(game.puzzle) }
+  }
 }
 
 pub fn App.open(edit self) {
-  claim @has_just_opened(old self)
-
-  @opened.retain(position => position != @current)
-  @opened.push(@current)
   @is_playing = true
   @reset_display()
 }
@@ -68,15 +66,6 @@ pub fn App.step_lanes(edit self, direction: Direction) -> Bool {
     identical(self, old self)
   }
 
-  // If the game before this one has the puzzle that's wanted, that's the one that it opens.
-  claim if result { @has_just_opened(old self) }
-  claim if result
-      and (old @opened).last() == old @current
-      and (old @opened).get((old @opened).size - 2) is some(previous)
-      and previous < games.size {
-    if games[previous].puzzle.is_same_as(@games[@current].puzzle) { @current == previous }
-  }
-
   // **Going to another number of lanes loses nothing.**
   claim @games.size >= games.size and every at, game in games { @games[at].has_work_of(game) }
 
@@ -88,6 +77,8 @@ pub fn App.step_lanes(edit self, direction: Direction) -> Bool {
     }
   }
 
+  claim if (old self).has_no_repeats() { @has_no_repeats() }
+
   // All that it adds is the puzzle that it opens.
   claim every at in games.size..@games.size {
     at == @current
@@ -97,7 +88,7 @@ pub fn App.step_lanes(edit self, direction: Direction) -> Bool {
 
   puzzle = @games[@current].puzzle.neighbor(direction) else return false
   @games[@current].close_help()
-  position = @position_of(puzzle) else @games.size
+  position = @games.find_where(game => game.puzzle.is_same_as(puzzle)) else @games.size
   if position == @games.size { @games.push(Game.new(puzzle)) }
   @current = position
   @open()
@@ -107,9 +98,9 @@ pub fn App.step_lanes(edit self, direction: Direction) -> Bool {
 // **Going to another number of lanes and back** opens the very game that was left, as it was left.
 pub fn comes_back(take app: App, there: Direction, back: Direction) -> ProofOnly<Bool> {
   require there != back
+  proved require app.has_no_repeats()
   claim result
 
-  app.open()
   spec (position, game) = (app.current, app.games[app.current])
 
   // Both puzzles can be won, so neither step skips the one that was left, or stops short of it.
@@ -121,12 +112,6 @@ pub fn comes_back(take app: App, there: Direction, back: Direction) -> ProofOnly
   }
 
   proof_only(app.current == position and app.games[position].has_work_of(game))
-}
-
-// A file can list a number of lanes twice, and then the player's work is in the one open last.
-fn App.position_of(self, puzzle: Puzzle) -> Size? {
-  @opened.last_where(position => @games[position].puzzle.is_same_as(puzzle))
-    else @games.find_where(game => game.puzzle.is_same_as(puzzle))
 }
 
 fn App.reset_display(edit self) {
