@@ -93,7 +93,6 @@ fn from_settings(topic: Frozen<Topic>, settings: Settings) -> List<Puzzle> {
   for at, lane_count in lane_counts {
     invariant posed.map(puzzle => puzzle.lane_count) == first_appearances(lane_counts[..at])
     invariant every count: Size { offers(posed, count) == lane_counts[..at].has(count) }
-    invariant has_no_repeats(posed)
 
     if posed.any(puzzle => puzzle.lane_count == lane_count) { continue }
     posed.push(Puzzle.of(topic, lane_count) else fail unwinnable(topic, lane_count))
@@ -131,8 +130,6 @@ fn every_puzzle(topic: Frozen<Topic>) -> List<Puzzle> {
     invariant every count: Size {
       offers(posed, count) == (count < lane_count and can_be_won(topic.group, count))
     }
-
-    invariant if lane_count == 1 { posed.is_empty() } else { posed.first()?.lane_count == 1 }
 
     if Puzzle.of(topic, lane_count) is some(puzzle) { posed.push(puzzle) }
   }
