@@ -60,10 +60,12 @@ collapses into the small table.
 
 The heading is a corner mark and then the elements. A line that begins with # is a comment, so a corner
 can't begin with #, and it can't hold a colon either. Each row is an element and then its products.
-Put spaces or tabs between names. `lanes` can list several numbers, for a puzzle each, and one that's
-listed twice counts once, where it first appears. Without it, you get every number that can be won, apart from 1 and the group's size. A table that isn't a group,
-or a number of lanes that can't be won, is refused with the reason and exit code 1. Players can reach
-the numbers that you leave out with + and -, and get your hint there too.
+Put spaces or tabs between names.
+
+`lanes` can list several numbers, for a puzzle each. One that's listed twice counts once, where it first
+appears. Without `lanes`, you get every number that can be won, apart from 1 and the group's size. A table
+that isn't a group, or a number of lanes that can't be won, is refused with the reason and exit code 1.
+Players can reach the numbers that you leave out with + and -, and get your hint there too.
 
 The board has 14 columns for a name, and cuts a wider one to fit, ellipsis included. A file is refused
 if two names would then look the same, as rotate_clockwise_0 and rotate_clockwise_90 would, or if they
@@ -121,8 +123,8 @@ keys and the drawing are only tested. No proof says how long anything takes.
 - It never gives the same puzzle twice.
 - The search for a win finds one whenever there is one. It always ends, and can't crash unless the
   program runs out of stack or memory.
-- No two names are drawn as the same characters in a space of 14 columns, even once the characters that
-  are known to be invisible are left out. That the board draws them in that way is only tested.
+- No two names give the same characters when each is drawn by itself in 14 columns, even once those that
+  are known to be invisible are left out. That the board shows the same is only tested.
 
 **Checked at run time:** that each built-in table is a group, that its number of lanes can be won, and
 that the list starts with no puzzle twice, which the proof about going straight back relies on.
