@@ -172,3 +172,52 @@ test "a number of lanes that's listed twice counts once, where it first appears"
     and Stdout.out.lines()
       == ["Z: a group of 6 elements, into 3 lanes", "Z: a group of 6 elements, into 2 lanes"]
 }
+
+test "with no file, --check lists the eleven built-in puzzles" {
+  run_as_written()
+  Env.arguments.push("--check")
+  expect main() == 0
+  lines = Stdout.out.lines()
+  expect lines.size == 11
+  expect lines[0] == "Turns of a square: a group of 4 elements, into 2 lanes"
+  expect lines[10] == "Turns and flips of a hexagon: a group of 12 elements, into 6 lanes"
+}
+
+test "a name that's repeated needs no shortening, unless an earlier one looks like it once cut" {
+  run_as_written()
+  (names, reason) = each(
+    ("rotate_clockwise_0 rotate_clockwise_0", "rotate_clockwise_0 heads two columns"),
+    (
+      "rotate_clockwise_0 rotate_clockwise_90 rotate_clockwise_0",
+      "rotate_clockwise_0 and rotate_clockwise_90 need shortening, since they look the same once they're cut to the board's 14 columns",
+    ),
+    ("a\u{fe0f} a\u{600}", "a\u{600} heads two columns"),
+  )
+
+  give_table("* {names}")
+  expect main() == 1 and Log.lines == ["symmetries: table.txt: line 1: {reason}"]
+}
+
+test "of several missing rows, the refusal is about the first in the heading" {
+  run_as_written()
+  (text, reason) = each(
+    ("* e a b\nb b e a", "e has no row"),
+    ("a e a b\nb b e a", "e has no row"),
+    ("a e a b\ne e a b", "line 1 was read as the heading"),
+  )
+
+  give_table(text)
+  expect main() == 1
+  expect Log.lines is [line] and line.starts_with("symmetries: table.txt: {reason}")
+}
+
+test "an unknown word is a corner if a space comes before its colon, and otherwise a setting" {
+  run_as_written()
+  (top, reason) = each(
+    ("lane : 2\n* e a", "line 2: * isn't one of the elements in the heading"),
+    ("Z2: e a", "line 1: the settings are title, hint and lanes, and not Z2"),
+  )
+
+  give_table("{top}\ne e a\na a e")
+  expect main() == 1 and Log.lines == ["symmetries: table.txt: {reason}"]
+}

@@ -1967,3 +1967,52 @@ test "the list has one puzzle for a number of lanes that a file gives twice" {
   var player = in_file("lanes: 3 2 {each("3", "03", "2 2 3")}", 6)
   expect player.listed() == ["Z 6 3", "Z 6 2"]
 }
+
+test "lane numbers stay on from one puzzle to the next, but the hint doesn't" {
+  var player = in_puzzle(1, "nh")
+  for (keys, goal) in [("{escape}{down}\r", "rectangle, into 2 lanes"), ("+", "into 4 lanes")] {
+    screen = player.read_after(keys)
+    expect screen.contains(goal) and screen.contains("n shows names")
+    expect not screen.contains("Hint:")
+    expect player.board().table.all(row => row.all(label => label.text == "?"))
+  }
+}
+
+// The headings and the first row of a table, with a ! after a cell that's flagged.
+fn Player.top_of_table(edit self) -> List<Text> {
+  Board.of(@press("").runs()[..4].map(runs => labels_in(runs))).table.map(row => {
+    row.map(label => if label.is_flagged { "{label.text}!" } else { label.text }).join(" ")
+  })
+}
+
+test "scrolling leaves a rejection's cells, even through a resize, until Enter goes back to them" {
+  var player = Player.new((40, 10))
+  _ = player.press("{down.repeat(5)}\r310100100101\r")
+  expect player.top_of_table() == ["11h 0h 2h", "1h 0h! 1h 3h"]
+  _ = player.press("s")
+  expect player.top_of_table() == ["11h 0h 2h", "3h 2h 3h 5h"]
+  player.session.resize((44, 10))
+  expect player.top_of_table() == ["11h 0h 2h 4h", "3h 2h 3h 5h 7h"]
+  _ = player.press("\r")
+  expect player.top_of_table() == ["3h 6h 9h 11h", "1h 4h 7h 10h 0h!"]
+}
+
+test "the table scrolls behind a request for a wider window" {
+  var player = in_table(rotations(), (40, 14))
+  expect player.read_after("dd").contains(widen)
+  player.session.resize((60, 14))
+  expect player.top_of_table() == ["rotate_by_180", "rotate_by_0 rotate_by_180"]
+}
+
+test "help has whole names where a rejection's are cut, and both leave room for the keys" {
+  var player = in_table([0, 90, 180, 270].map(angle => "turn_{angle}_degrees_clockwise"), (40, 10))
+  keys = "↑↓ pick ←→/1-2 sort Enter check ? help u undo h hint x clear Esc list q quit"
+  rejected = player.prose_after("1122\r")
+  expect rejected.contains("! turn_90_degre… · turn_90_degre… = turn_180_degr…")
+  helped = player.prose_after("?")
+  expect helped.contains(
+    "Press ? again to take out turn_90_degrees_clockwise and turn_180_degrees_clockwise (starred)."
+  )
+
+  expect rejected.contains(keys) and helped.contains(keys)
+}
