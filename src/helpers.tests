@@ -2,8 +2,15 @@ import colors
 import random
 import extra/tui
 import ./group { Group, Table }
+import ./puzzle { Puzzle }
 import ./tile
 import ./topic { Topic }
+
+pub fn posed(take topic: Topic, lane_count: Size, hint: Str = "") -> Puzzle {
+  Puzzle.new(Frozen.of(topic), lane_count, hint) else panic("it can't be won")
+}
+
+pub fn names_of(puzzle: Puzzle) -> List<Text> { puzzle.topic.elements.map(element => element.name) }
 
 pub fn element_named(topic: Topic, name: Str) -> Size {
   topic.elements.find_where(element => element.name == name) else panic("there's no {name}")
@@ -45,6 +52,9 @@ pub fn cyclic_table(names: [Text]) -> Text {
 
   text
 }
+
+// The names 0, 1, 2 and so on.
+pub fn integers(count: Size) -> List<Text> { List.filled_by(count, number => "{number}") }
 
 // What a terminal with these colors is sent for a patch of this lane.
 pub fn patch(place: Size?, palette: colors.ColorSupport) -> Text {

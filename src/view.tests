@@ -1,7 +1,10 @@
 // A Session runs the view with no terminal.
 import random
 import ./catalog
-import ./helpers { cyclic_table, element_named, patch, product_of, reordered, shuffled_numbers }
+import ./helpers {
+  cyclic_table, element_named, integers, names_of, patch, posed, product_of, reordered,
+  shuffled_numbers,
+}
 import ./lesson
 import ./puzzle { Puzzle }
 import ./solver
@@ -14,10 +17,37 @@ const right = "\x1b[C"
 const left = "\x1b[D"
 const escape = "\x1b"
 
+// A puzzle by its number in the list, counting from 1.
+fn built_in(number: Size) -> Puzzle { catalog.puzzles()[number - 1] }
+
+// The same puzzle under other names. Like an instructor's, it has no pictures.
+fn renamed(puzzle: Puzzle, names: [Text]) -> Puzzle {
+  elements = names.map(name => Element { name })
+  posed(Topic { ..puzzle.topic.value, elements }, puzzle.lane_count, puzzle.hint)
+}
+
+// The puzzles of an instructor's file, in which these names add up like hours on a clock.
+fn from_file(names: [Text], settings: Str = "") -> List<Puzzle> {
+  lesson.puzzles("{settings}\n{cyclic_table(names)}", "Z")
+}
+
 type Player { app: App, session: ui.Session }
 
-fn Player.new(size: (Int, Int) = (80, 24)) -> Player {
-  Player { app: App.new(catalog.puzzles()), session: ui.Session.new(size) }
+// Starts at the list, which has the built-in puzzles unless it's made `of` others.
+fn Player.new(size: (Int, Int) = (80, 24), of: List<Puzzle>? = none) -> Player {
+  Player { app: App.new(of else catalog.puzzles()), session: ui.Session.new(size) }
+}
+
+// Opens a puzzle by its number in that list, counting from 1, and types these keys.
+fn in_puzzle(
+  number: Size,
+  keys: Str = "",
+  size: (Int, Int) = (80, 24),
+  of: List<Puzzle>? = none,
+) -> Player {
+  var player = Player.new(size, of)
+  _ = player.press("{down.repeat(number - 1)}\r{keys}")
+  player
 }
 
 fn Player.press(edit self, keys: Str) -> tui.Frame {
@@ -31,6 +61,9 @@ fn Player.game(self) -> read Game { @app.games[@app.current] }
 fn Player.read_after(edit self, keys: Str) -> Text {
   @press(keys).text().lines().map(line => line.words().list().join(" ")).join("\n")
 }
+
+// The screen after these keys, with its wrapped lines joined.
+fn Player.prose_after(edit self, keys: Str) -> Text { @read_after(keys).replace("\n", " ") }
 
 // Lets any collapse finish, and returns the screen.
 fn Player.wait(edit self) -> Text {
@@ -59,56 +92,51 @@ fn Player.table_rows(edit self) -> List<Text> {
   rows.filter(row => not row.is_empty())
 }
 
-fn screen_after(keys: Str) -> Text {
-  var player = Player.new()
-  player.read_after(keys)
-}
-
 test "the list shows the puzzles, and Enter opens one" {
-  expect screen_after("").contains("Turns and flips of a square 8 4")
-  expect screen_after("{down}{down}\r").starts_with("Turns of a hexagon, into 3 lanes 6 left")
+  var player = Player.new()
+  expect player.read_after("").contains("Turns and flips of a square 8 4")
+  expect player.read_after("{down}{down}\r").starts_with("Turns of a hexagon, into 3 lanes 6 left")
 }
 
 test "a digit sorts an element and moves on, unless there's no such lane" {
-  var player = Player.new()
-  _ = player.press("\r2391")
+  var player = in_puzzle(1, "2391")
   expect player.game().sorting.lanes == [1, 0, none, none]
   _ = player.press("{up}0")
   expect player.game().sorting.lanes == [1, none, none, none]
 }
 
 test "the arrows pick an element and slide it" {
-  var player = Player.new()
-  screen = player.read_after("\r{down}{right}{right}{left}")
+  var player = in_puzzle(1)
+  screen = player.read_after("{down}{right}{right}{left}")
   expect player.game().sorting.lanes == [none, 0, none, none]
   expect screen.contains("A───B D───A r turn 90° clockwise")
 }
 
 test "a sorting waits while the player is away, and x clears it" {
-  expect screen_after("\r12{escape}{down}\r1{escape}{up}\r").contains("2 left to sort")
-  expect screen_after("\r12x").contains("4 left to sort")
+  expect in_puzzle(1).read_after("12{escape}{down}\r1{escape}{up}\r").contains("2 left to sort")
+  expect in_puzzle(1).read_after("12x").contains("4 left to sort")
 }
 
 test "the hint only shows when it's asked for" {
-  expect screen_after("\rh").contains("Hint: Count the quarter turns.")
-  expect not screen_after("\rhh").contains("Hint")
-  expect not screen_after("\rh{escape}{down}\r").contains("Hint")
+  expect in_puzzle(1).read_after("h").contains("Hint: Count the quarter turns.")
+  expect not in_puzzle(1).read_after("hh").contains("Hint")
+  expect not in_puzzle(1).read_after("h{escape}{down}\r").contains("Hint")
 }
 
 test "the table regroups as elements are sorted, with the unsorted ones last" {
-  expect screen_after("\r").contains("? 1 2 e r r² r³\n")
-  expect screen_after("\r{down}21").contains("? 1 2 r² r e r³\n")
-  expect screen_after("\r1212").contains("r³ r³ r e r²\n")
+  expect in_puzzle(1).read_after("").contains("? 1 2 e r r² r³\n")
+  expect in_puzzle(1).read_after("{down}21").contains("? 1 2 r² r e r³\n")
+  expect in_puzzle(1).read_after("1212").contains("r³ r³ r e r²\n")
 }
 
 test "a cell is its row times its column, and not the other way around" {
   // In a triangle, f·r is r²f.
-  expect screen_after("{down.repeat(3)}\r").contains("f f r²f rf e r² r\n")
+  expect in_puzzle(4).read_after("").contains("f f r²f rf e r² r\n")
 }
 
 test "a name has its lane's color, wherever it is" {
-  var player = Player.new(), seen = 0
-  for row in player.press("\r112").runs() {
+  var player = in_puzzle(1), seen = 0
+  for row in player.press("112").runs() {
     for run in row {
       for (name, lane) in [("r", some(Size(0))), ("r²", some(Size(1))), ("r³", none)] {
         if not run.text.words().has(name) { continue }
@@ -133,23 +161,23 @@ test "a name has its lane's color, wherever it is" {
 }
 
 test "n shows lane numbers in place of names" {
-  expect screen_after("\r112n").contains("? ? 1 1 2\n")
+  expect in_puzzle(1).read_after("112n").contains("? ? 1 1 2\n")
 }
 
 test "every built-in table fits on 80 by 24" {
-  expect not screen_after("{down.repeat(each(0..11))}\r").contains("scroll")
+  expect not in_puzzle(each(1..=11)).read_after("").contains("scroll")
 }
 
 test "a table that doesn't fit scrolls to its far corner, and straight back" {
-  var player = Player.new((50, 16))
-  expect player.read_after("{down.repeat(5)}\r").contains("w a s d scroll")
+  var player = in_puzzle(6, size: (50, 16))
+  expect player.read_after("").contains("w a s d scroll")
   expect player.read_after("sd".repeat(20)).contains("11h 5h 6h 7h 8h 9h 10h\n")
   expect player.read_after("a").contains("11h 4h 5h 6h 7h 8h 9h\n")
 }
 
 test "lanes that don't fit say so, and follow the selected element" {
-  var player = Player.new((40, 14))
-  screen = player.read_after("{down.repeat(10)}\r")
+  var player = in_puzzle(11, size: (40, 14))
+  screen = player.read_after("")
   expect screen.contains("Lanes arrows") and screen.contains("? 1 2 3 4 e")
 
   moved = player.read_after("{up}{right.repeat(6)}")
@@ -157,8 +185,8 @@ test "lanes that don't fit say so, and follow the selected element" {
 }
 
 test "a rejection shows two products, and marks them in the table" {
-  var player = Player.new()
-  expect player.read_after("\r1122\r").contains("""
+  var player = in_puzzle(1)
+  expect player.read_after("1122\r").contains("""
     No: lane 1 times lane 1 lands in two different lanes.
     ! e · e = e in lane 1 .
     ! r · r = r² in lane 2 .
@@ -171,24 +199,23 @@ test "a rejection shows two products, and marks them in the table" {
 }
 
 test "a rejection scrolls to its cells" {
-  var player = Player.new((50, 16))
-  expect player.read_after("{down.repeat(5)}\r112{"sd".repeat(20)}\r").count("!") == 4
+  var player = in_puzzle(6, size: (50, 16))
+  expect player.read_after("112{"sd".repeat(20)}\r").count("!") == 4
 }
 
 test "an unfinished sorting says what's missing" {
-  expect screen_after("\r121\r").contains("nothing clashes so far, but r³ isn't in a lane.")
-  expect screen_after("\r1111\r").contains("nothing clashes so far, but lane 2 is empty.")
+  (keys, missing) = each(("121", "r³ isn't in a lane"), ("1111", "lane 2 is empty"))
+  expect in_puzzle(1).read_after("{keys}\r").contains("nothing clashes so far, but {missing}.")
 }
 
 test "each of a square's three answers wins, with its lanes either way around" {
   answer = each("11112222", "22221111", "12121212", "21212121", "12122121", "21211212")
-  expect screen_after("{down.repeat(4)}\r{answer}\r").contains("Solved!")
-  expect screen_after("{down.repeat(4)}\r{answer}\r{escape}").contains("square 8 2 ✓ solved")
+  expect in_puzzle(5).read_after("{answer}\r").contains("Solved!")
+  expect in_puzzle(5).read_after("{answer}\r{escape}").contains("square 8 2 ✓ solved")
 }
 
 test "the products on the screen are true, and do clash" (puzzle: u8, places: [u8; 12]) {
-  var player = Player.new(), keys = ""
-  _ = player.press("{down.repeat(puzzle % 11)}\r")
+  var player = in_puzzle(puzzle % 11 + 1), keys = ""
   topic = player.game().puzzle.topic.value
   for place in places[..topic.group.size()] {
     keys.add("{place % (player.game().puzzle.lane_count + 1)}")
@@ -212,8 +239,8 @@ test "the products on the screen are true, and do clash" (puzzle: u8, places: [u
 }
 
 test "after a win the table collapses to the lanes' own, and Space unfolds it" {
-  var player = Player.new()
-  expect player.read_after("{down}{down}\r231231\r").contains("Row · column")
+  var player = in_puzzle(3)
+  expect player.read_after("231231\r").contains("Row · column")
 
   _ = player.wait()
   expect player.table_rows() == ["1 2 3", "1 3 1 2", "2 1 2 3", "3 2 3 1"]
@@ -222,15 +249,14 @@ test "after a win the table collapses to the lanes' own, and Space unfolds it" {
 }
 
 test "moving an element after a win brings back the large table" {
-  var player = Player.new()
-  expect player.read_after("\r1212\r\r").contains("Lane · lane")
+  var player = in_puzzle(1)
+  expect player.read_after("1212\r\r").contains("Lane · lane")
   screen = player.read_after(right)
   expect screen.contains("Row · column") and not screen.contains("Solved")
 }
 
 test "the whole game can be played through, by the answers that its hints point to" {
-  var player = Player.new()
-  _ = player.press("\r")
+  var player = in_puzzle(1)
   answers = "1212 1122 123123 111222 11112222 123412341234 12123434 12341234 121212343434 123232323111 123123456456"
   for answer in answers.words() {
     expect player.read_after("{answer}\r").contains("Solved!")
@@ -242,8 +268,7 @@ test "the whole game can be played through, by the answers that its hints point 
 }
 
 test "a collapse can be drawn on a screen of any size" (columns: u8, rows: u8) {
-  var player = Player.new()
-  _ = player.press("{down.repeat(6)}\r12123434\r")
+  var player = in_puzzle(7, "12123434\r")
   player.session.resize((Int(columns), Int(rows) % 64))
   _ = player.wait()
 }
@@ -265,7 +290,7 @@ data Attempt { puzzle: Puzzle, digits: List<Size> }
 // A win at this puzzle, with its elements and its lanes both shuffled.
 fn Attempt.winning(listed: Puzzle, edit rng: random.Rng) -> Attempt {
   topic = reordered(listed.topic.value, shuffled_numbers(listed.topic.group.size(), edit rng))
-  puzzle = Puzzle.new(Frozen.of(topic), listed.lane_count, "") else panic("it can't be posed")
+  puzzle = posed(topic, listed.lane_count)
   solution = solver.solve(topic.group, puzzle.lane_count) else panic("it can't be won")
   lanes = shuffled_numbers(puzzle.lane_count, edit rng)
   Attempt { puzzle, digits: solution.lanes.map(place => lanes[place else panic("unsorted")] + 1) }
@@ -273,15 +298,13 @@ fn Attempt.winning(listed: Puzzle, edit rng: random.Rng) -> Attempt {
 
 // Types the digits, or arrows for a lane past the ninth, and then presses Enter or another key.
 fn Attempt.play(self, last_key: Str = "\r") -> Player {
-  var player = Player { app: App.new([@puzzle]), session: ui.Session.new((80, 24)) }
   keys = @digits.map(digit => if digit > 9 { right.repeat(digit) + down } else { "{digit}" })
-  _ = player.press("\r{keys.join("")}{last_key}")
-  player
+  in_puzzle(1, "{keys.join("")}{last_key}", of: [@puzzle])
 }
 
 test "the small table on the screen agrees with every product" (seed: u64) {
   var rng = random.new(seed)
-  attempt = Attempt.winning(catalog.puzzles()[each(0..11)], edit rng)
+  attempt = Attempt.winning(built_in(each(1..=11)), edit rng)
   (group, digits) = (attempt.puzzle.topic.group, attempt.digits)
   var player = attempt.play()
   _ = player.press("\r")
@@ -296,8 +319,7 @@ test "the small table on the screen agrees with every product" (seed: u64) {
 }
 
 test "the last puzzle's lanes don't commute, and a cell is its row times its column" {
-  var player = Player.new()
-  _ = player.press("{down.repeat(10)}\r123123456456\r\r")
+  var player = in_puzzle(11, "123123456456\r\r")
   expect player.table_rows() == [
     "1 2 3 4 5 6",
     "1 1 2 3 4 5 6",
@@ -311,7 +333,7 @@ test "the last puzzle's lanes don't commute, and a cell is its row times its col
 
 test "a win names the identity's lane, wherever the identity is listed" (seed: u64) {
   var rng = random.new(seed)
-  attempt = Attempt.winning(catalog.puzzles()[each(0..11)], edit rng)
+  attempt = Attempt.winning(built_in(each(1..=11)), edit rng)
   elements = attempt.puzzle.topic.elements
   identity = elements.find_where(element => element.name is "e" | "0h" | "1") else panic("none")
   var player = attempt.play()
@@ -350,7 +372,7 @@ fn Attempt.has_clash(self) -> Bool {
 
 test "each line of a rejection is true of what was typed" (seed: u64) {
   var rng = random.new(seed)
-  attempt = Attempt.near_miss(catalog.puzzles()[each(0..11)], edit rng)
+  attempt = Attempt.near_miss(built_in(each(1..=11)), edit rng)
   var player = attempt.play(), landings = List<Size>()
   screen = player.read_after("")
   for line in screen.lines() {
@@ -369,7 +391,7 @@ test "each line of a rejection is true of what was typed" (seed: u64) {
 }
 
 test "a rejection names the left lane, and then the right" {
-  expect screen_after("{down.repeat(10)}\r12312345646\r").contains("""
+  expect in_puzzle(11).read_after("12312345646\r").contains("""
     No: lane 2 times lane 4 lands in two different lanes.
     ! r · f = rf in lane 5 .
     ! r · r³f = r⁴f in lane 6 .
@@ -433,8 +455,8 @@ fn Attempt.expect_true_cells(self, table: [List<Label>]) {
 
 test "the board shows every element in its lane, and every product in its cell" (seed: u64) {
   var rng = random.new(seed)
-  attempt = Attempt.near_miss(catalog.puzzles()[each(0..11)], edit rng)
-  names = attempt.puzzle.topic.elements.map(element => element.name)
+  attempt = Attempt.near_miss(built_in(each(1..=11)), edit rng)
+  names = names_of(attempt.puzzle)
   var player = attempt.play()
   board = player.board()
 
@@ -453,7 +475,7 @@ test "the board shows every element in its lane, and every product in its cell" 
 
 test "the cells that are flagged are the ones that the rejection names" (seed: u64) {
   var rng = random.new(seed)
-  var player = Attempt.near_miss(catalog.puzzles()[each(0..11)], edit rng).play()
+  var player = Attempt.near_miss(built_in(each(1..=11)), edit rng).play()
   (screen, table) = (player.read_after(""), player.board().table)
   for row in table[1..] {
     for index, cell in row[1..] {
@@ -464,7 +486,7 @@ test "the cells that are flagged are the ones that the rejection names" (seed: u
 
 test "cells stay with their headings as a table scrolls" (seed: u64) {
   var rng = random.new(seed)
-  attempt = Attempt.near_miss(catalog.puzzles()[10], edit rng)
+  attempt = Attempt.near_miss(built_in(11), edit rng)
   var player = attempt.play()
   player.session.resize((72, if player.game().is_won() { 14 } else { 15 }))  // The keys may wrap.
   for key in "wwwwwwaaaaaasdsdsdsdsdsd".chars {
@@ -476,22 +498,14 @@ test "cells stay with their headings as a table scrolls" (seed: u64) {
 }
 
 test "a rejection that fits between the title and the keys is whole, however long the hint is" {
-  text = """
-    hint: {"Think about it. ".repeat(each(1, 20, 200))}
-    *     north east  south west
-    north north east  south west
-    east  east  south west  north
-    south south west  north east
-    west  west  north east  south
-    """
+  hint = "Think about it. ".repeat(each(1, 20, 200))
+  puzzles = from_file(["north", "east", "south", "west"], "hint: {hint}")
   size = each((80, 24), (80, 10), (40, 12), (40, 10), (40, 11), (40, 14))
-  var player = Player { app: App.new(lesson.puzzles(text, "")), session: ui.Session.new(size) }
-  expect player.read_after("\r1122h\r")
-    .replace("\n", " ")
-    .contains(
-      "No: lane 1 times lane 1 lands in two different lanes. "
-        + "! north · north = north in lane 1 . ! east · east = south in lane 2 ."
-    )
+  var player = in_puzzle(1, size: size, of: puzzles)
+  expect player.prose_after("1122h\r").contains(
+    "No: lane 1 times lane 1 lands in two different lanes. "
+      + "! north · north = north in lane 1 . ! east · east = south in lane 2 ."
+  )
 }
 
 table Keystroke | keys: Str {
@@ -600,8 +614,7 @@ fn PlainGame.press(edit self, stroke: Keystroke) {
 }
 
 test "any keys do what they do in a plain version of the game" (strokes: List<Keystroke>) {
-  var player = Player.new(), plain = PlainGame {}
-  _ = player.press("\r")
+  var player = in_puzzle(1), plain = PlainGame {}
   for stroke in strokes {
     if stroke is :check and plain.is_won() { continue }  // That would leave this puzzle.
 
@@ -619,10 +632,9 @@ test "any keys do what they do in a plain version of the game" (strokes: List<Ke
 }
 
 test "twelve lanes can be filled and won, each with its own color" {
-  clock = catalog.puzzles()[5].topic
-  puzzle = Puzzle.new(clock, 12, "") else panic("it can't be posed")
-  var player = Player { app: App.new([puzzle]), session: ui.Session.new((120, 24)) }
-  _ = player.press("\r123456789{right.repeat(10)}{down}{right.repeat(11)}{down}{right.repeat(12)}")
+  puzzle = posed(built_in(6).topic.value, 12)
+  var player = in_puzzle(1, size: (120, 24), of: [puzzle])
+  _ = player.press("123456789{right.repeat(10)}{down}{right.repeat(11)}{down}{right.repeat(12)}")
   cells = copy player.board().table[1][1..]
   expect cells.size == 12
   for cell in cells {
@@ -633,15 +645,9 @@ test "twelve lanes can be filled and won, each with its own color" {
 }
 
 test "lane numbers aren't cut short where they're wider than the names" {
-  clock = catalog.puzzles()[5].topic.value
-  topic = Topic {
-    ..clock,
-    elements: "abcdefghijkl".char_list().map(char => Element { name: "{char}" }),
-  }
-
-  puzzle = Puzzle.new(Frozen.of(topic), 12, "") else panic("it can't be posed")
-  var player = Player { app: App.new([puzzle]), session: ui.Session.new((76, 24)) }
-  _ = player.press("\r")
+  letters = "abcdefghijkl".char_list().map(char => "{char}")
+  puzzle = renamed(posed(built_in(6).topic.value, 12), letters)
+  var player = in_puzzle(1, size: (76, 24), of: [puzzle])
   for lane in 1..=12 { _ = player.press("{right.repeat(lane)}{down}") }
 
   _ = player.press("{up}{each("n", "\r\r")}{"d".repeat(12)}")
@@ -653,7 +659,7 @@ test "lane numbers aren't cut short where they're wider than the names" {
 
 test "a lane's number has its color, in both tables and in the messages" (seed: u64) {
   var rng = random.new(seed)
-  attempt = Attempt.winning(catalog.puzzles()[10], edit rng)
+  attempt = Attempt.winning(built_in(11), edit rng)
   var player = attempt.play()
   names = player.board().table
   _ = player.press("n")
@@ -673,29 +679,26 @@ test "a lane's number has its color, in both tables and in the messages" (seed: 
 }
 
 test "what's said to be missing needn't be the selected element, or the last lane" {
-  expect screen_after("\r1012\r").contains("but r isn't in a lane.")
-  expect screen_after("\r2222\r").contains("but lane 1 is empty.")
+  expect in_puzzle(1).read_after("1012\r").contains("but r isn't in a lane.")
+  expect in_puzzle(1).read_after("2222\r").contains("but lane 1 is empty.")
 }
 
 test "a rejection shows long names whole, though they look alike in the table" {
-  turns = catalog.puzzles()[0].topic.value
-  elements = turns.elements.map(element => Element { name: "turn_of_a_square_{element.name}" })
-  puzzle = Puzzle.new(Frozen.of(Topic { ..turns, elements }), 2, "") else panic("it can't be posed")
+  puzzle = renamed(built_in(1), names_of(built_in(1)).map(name => "turn_of_a_square_{name}"))
   var player = Attempt { puzzle, digits: [1, 1, 2, 2] }.play()
-  expect player.read_after("")
-    .replace("\n", " ")
+  expect player.prose_after("")
     .contains("! turn_of_a_square_r · turn_of_a_square_r = turn_of_a_square_r² in lane 2")
 }
 
 test "a second win collapses from the start, like the first" {
-  var player = Player.new()
-  expect player.read_after("\r1212\r\rx1212\r").contains("Row · column")
+  var player = in_puzzle(1)
+  expect player.read_after("1212\r\rx1212\r").contains("Row · column")
   expect player.wait().contains("Lane · lane")
 }
 
 test "a rejection scrolls to cells that are far from the diagonal" (seed: u64) {
   var rng = random.new(seed)
-  attempt = Attempt.near_miss(catalog.puzzles()[10], edit rng)
+  attempt = Attempt.near_miss(built_in(11), edit rng)
   var player = attempt.play()
 
   // This shows five rows and columns, and no lane has more than five elements.
@@ -705,7 +708,7 @@ test "a rejection scrolls to cells that are far from the diagonal" (seed: u64) {
 
 test "a cell in the last column keeps its flag, on a screen of any width" {
   var rng = random.new(32)  // This attempt clashes in the table's last cell.
-  var player = Attempt.near_miss(catalog.puzzles()[10], edit rng).play()
+  var player = Attempt.near_miss(built_in(11), edit rng).play()
   expect player.board().table[0][11].text == "r⁵f"
 
   player.session.resize((each(40..=100), 24))
@@ -713,18 +716,11 @@ test "a cell in the last column keeps its flag, on a screen of any width" {
   expect screen.contains("! r²f · r⁵f = r³") and screen.count("!") == 4
 }
 
-// The same puzzle, with this after each of its names.
-fn lengthened(puzzle: Puzzle, tail: Str) -> Puzzle {
-  elements = puzzle.topic.elements.map(element => Element { ..element, name: element.name + tail })
-  topic = Frozen.of(Topic { ..puzzle.topic.value, elements })
-  Puzzle.new(topic, puzzle.lane_count, puzzle.hint) else panic("it can't be posed")
-}
-
 test "the keys give way to a rejection's second product" {
   tail = "_of_this_hexagon"
-  puzzle = lengthened(catalog.puzzles()[10], tail)
-  var player = Player { app: App.new([puzzle]), session: ui.Session.new((40, 10)) }
-  screen = player.read_after("\r12312345646\r").replace("\n", " ")
+  puzzle = renamed(built_in(11), names_of(built_in(11)).map(name => name + tail))
+  var player = in_puzzle(1, size: (40, 10), of: [puzzle])
+  screen = player.prose_after("12312345646\r")
   expect screen.contains("! r{tail} · f{tail} = rf{tail} in lane 5 .")
   expect screen.contains("! r{tail} · r³f{tail} = r⁴f{tail} in lane 6 .")
   expect not screen.contains("q quit")
@@ -732,8 +728,8 @@ test "the keys give way to a rejection's second product" {
 
 test "a rejection is whole on every screen with room for it and one row of keys" (seed: u64) {
   var rng = random.new(seed)
-  puzzle = lengthened(catalog.puzzles()[rng.below(11)], "_".repeat(rng.below(60)))
-  attempt = Attempt.near_miss(puzzle, edit rng)
+  (listed, tail) = (built_in(rng.between(1, 11)), "_".repeat(rng.below(60)))
+  attempt = Attempt.near_miss(renamed(listed, names_of(listed).map(name => name + tail)), edit rng)
   if not attempt.has_clash() { return }
 
   // A tall screen shows how many rows the rejection takes at this width.
@@ -750,30 +746,21 @@ test "a rejection is whole on every screen with room for it and one row of keys"
   }
 }
 
-// Opens a built-in puzzle, with other names for its elements.
-fn with_names(number: Size, names: [Text], size: (Int, Int)) -> Player {
-  listed = catalog.puzzles()[number]
-  topic = Topic { ..listed.topic.value, elements: names.map(name => Element { name }) }
-  puzzle = Puzzle.new(Frozen.of(topic), listed.lane_count, "") else panic("it can't be posed")
-  var player = Player { app: App.new([puzzle]), session: ui.Session.new(size) }
-  _ = player.press("\r")
-  player
-}
-
 test "a product isn't cut down to another element's name" {
-  var player = with_names(0, ["stay", "turn", "turn_halfway", "go_back"], (40, 24))
+  puzzle = renamed(built_in(1), ["stay", "turn", "turn_halfway", "go_back"])
+  var player = in_puzzle(1, size: (40, 24), of: [puzzle])
   expect player.read_after("").contains("turn_halfway tur…\n")
 }
 
 test "a caption that's cut short says so" {
-  var player = Player.new((40, 16))
-  expect player.read_after("{down.repeat(10)}\r").contains("Lanes arrows s… ")
+  var player = in_puzzle(11, size: (40, 16))
+  expect player.read_after("").contains("Lanes arrows s… ")
 }
 
 test "at any width, each word on the board is whole or ends in an ellipsis" {
   names: List<Text> = ["e", "quarter", "half_a_turn", "three_quarters"]
   captions = "Lanes arrows show more Row · column w a s d scroll n shows lanes ? 1 2"
-  var player = with_names(0, names, (each(40..=100), 100))
+  var player = in_puzzle(1, size: (each(40..=100), 100), of: [renamed(built_in(1), names)])
   for keys in ["", "0120", "d", "sd"] {
     // The messages and the keys are further down.
     for row in player.press(keys).runs()[1..20] {
@@ -785,51 +772,46 @@ test "at any width, each word on the board is whole or ends in an ellipsis" {
 }
 
 test "long names don't keep the small table from fitting" {
-  var player = with_names(0, ["stay", "quarter", "half", "three_quarters"], (80, 24))
+  puzzle = renamed(built_in(1), ["stay", "quarter", "half", "three_quarters"])
+  var player = in_puzzle(1, of: [puzzle])
   _ = player.press("1212\r\r")
   expect player.table_rows() == ["1 2", "1 1 2", "2 2 1"]
 }
 
 test "the small table is the same however long the names are" (seed: u64) {
   var rng = random.new(seed)
-  number = rng.below(11)
-  puzzle = catalog.puzzles()[number]
+  puzzle = built_in(rng.between(1, 11))
   solution = solver.solve(puzzle.topic.group, puzzle.lane_count) else panic("it can't be won")
   keys = solution.lanes.map(place => "{(place else panic("unsorted")) + 1}").join("")
   padding = "_".repeat(rng.between(1, 20))
-  names = puzzle.topic.elements.map(element => element.name)
+  names = names_of(puzzle)
 
-  var plain = with_names(number, names, (80, 24))
-  var padded = with_names(number, names.map(name => name + padding), (80, 24))
+  var plain = in_puzzle(1, of: [renamed(puzzle, names)])
+  var padded = in_puzzle(1, of: [renamed(puzzle, names.map(name => name + padding))])
   _ = plain.press("{keys}\r\r")
   _ = padded.press("{keys}\r\r")
   expect padded.table_rows() == plain.table_rows()
 }
 
 test "the title doesn't crowd out the number of lanes" {
-  var player = Player.new((54, 24))
-  expect player.read_after("{down.repeat(10)}\r").contains("into 6 lanes")
+  var player = in_puzzle(11, size: (54, 24))
+  expect player.read_after("").contains("into 6 lanes")
 }
 
 test "the number of lanes is shown whatever the title, if the screen can hold it" (
   title: Text,
   extra: u8,
 ) {
-  topic = Topic { ..catalog.puzzles()[0].topic.value, title }
-  puzzle = Puzzle.new(Frozen.of(topic), 2, "") else panic("it can't be posed")
-  var player = Player {
-    app: App.new([puzzle]),
-    session: ui.Session.new((40 + Int(extra) % 64, 24)),
-  }
-
-  for keys in ["\r", "1212", "\r"] {
+  puzzle = posed(Topic { ..built_in(1).topic.value, title }, 2)
+  var player = in_puzzle(1, size: (40 + Int(extra) % 64, 24), of: [puzzle])
+  for keys in ["", "1212", "\r"] {
     expect player.read_after(keys).lines()[0].contains("into 2 lanes")
   }
 }
 
 test "a rejection's cells are in view when the player comes back to it" {
-  var player = Player.new((54, 14))
-  expect player.read_after("{down.repeat(10)}\r12312345646\r").count("!") == 4
+  var player = in_puzzle(11, size: (54, 14))
+  expect player.read_after("12312345646\r").count("!") == 4
   expect player.read_after("{escape}\r").count("!") == 4
 
   // The other way back is by winning the puzzle before it.
@@ -839,9 +821,9 @@ test "a rejection's cells are in view when the player comes back to it" {
 const request = "Enlarge the window to 40 by 10"
 
 test "a rejection waits behind a request for a larger window" {
-  var player = Player.new()
+  var player = in_puzzle(7)
   products = "! e · r = r in lane 2 .\n! f · r = r³f in lane 4 ."
-  before = player.read_after("{down.repeat(6)}\r12341234\r")
+  before = player.read_after("12341234\r")
   expect before.contains(products)
 
   player.session.resize((20, 6))
@@ -866,7 +848,7 @@ fn asks_to_enlarge(screen: Str) -> Bool {
 
 test "at any size, a rejection is whole or the window is too small and says so" (seed: u64) {
   var rng = random.new(seed)
-  attempt = Attempt.near_miss(catalog.puzzles()[rng.below(11)], edit rng)
+  attempt = Attempt.near_miss(built_in(rng.between(1, 11)), edit rng)
   if not attempt.has_clash() { return }
 
   var player = attempt.play()
@@ -875,7 +857,7 @@ test "at any size, a rejection is whole or the window is too small and says so" 
   for _ in 0..12 {
     (columns, rows) = some_size(edit rng)
     player.session.resize((columns, rows))
-    screen = player.read_after("h").replace("\n", " ")
+    screen = player.prose_after("h")
     expect if columns < 40 or rows < 10 {
       asks_to_enlarge(screen)
     } else {
@@ -929,15 +911,14 @@ test "at 40 by 10, the list shows the chosen puzzle" {
 }
 
 test "at 40 by 10, an unfinished sorting leaves a row for the board" {
-  var player = Player.new((40, 10))
-  screen = player.read_after("{down.repeat(10)}\r000000123456\r")
+  var player = in_puzzle(11, size: (40, 10))
+  screen = player.read_after("000000123456\r")
   expect screen.contains("? 1 2 3 4 f rf r²f\n> e ─┊──┊──┊──┊─── f e r⁵ r⁴\n")
   expect screen.contains("Not finished: nothing clashes so far,\nbut e isn't in a lane.")
 }
 
 test "at 40 by 10, the table still has a row as it starts to collapse" {
-  var player = Player.new((40, 10))
-  _ = player.press("{down.repeat(4)}\r11112222\r")
+  var player = in_puzzle(5, "11112222\r", size: (40, 10))
   player.session.advance(collapse_beat)
   expect player.read_after("").lines()[3].ends_with(" 1 1")
 }
@@ -991,7 +972,7 @@ fn Attempt.member_of(self, lane: Label) -> Size {
 
 test "from 40 by 10 up, the picked element and a row of the table are in view" (seed: u64) {
   var rng = random.new(seed)
-  listed = catalog.puzzles()[rng.below(11)]
+  listed = built_in(rng.between(1, 11))
   var attempt = Attempt.winning(listed, edit rng)
   match rng.below(4) {
     0 => attempt = Attempt.near_miss(listed, edit rng)
@@ -1016,24 +997,16 @@ test "from 40 by 10 up, the picked element and a row of the table are in view" (
 const goal_of_game = "Any two lanes must multiply into a single lane: use every lane, and make each block of the table one color."
 const color_warning = "Colors may repeat: n tells the lanes apart."
 
-// Opens the integers mod `count`, as an instructor's file.
-fn with_integers(count: Size, lane_count: Size, size: (Int, Int)) -> Player {
-  text = "lanes: {lane_count}\n{cyclic_table(List.filled_by(count, number => "{number}"))}"
-  var player = Player { app: App.new(lesson.puzzles(text, "")), session: ui.Session.new(size) }
-  _ = player.press("\r")
-  player
-}
-
 test "with 7 or 13 lanes, the table opens with names, and the instructions warn about colors" {
   lane_count: Size = each(7, 13)
-  var player = with_integers(2 * lane_count, lane_count, (80, 24))
+  var player = in_puzzle(1, of: from_file(integers(2 * lane_count), "lanes: {lane_count}"))
   expect player.board().table[0][..3].map(label => label.text) == ["0", "1", "2"]
-  screen = player.read_after("").replace("\n", " ")
+  screen = player.prose_after("")
   expect screen.contains(goal_of_game) and screen.contains(color_warning)
 }
 
 test "with six lanes, the instructions have no warning" {
-  expect screen_after("{down.repeat(10)}\r").contains("""
+  expect in_puzzle(11).read_after("").contains("""
     A───B A───B e do nothing
     F C → F C Any two lanes must multiply into a single lane: use every
     E───D E───D lane, and make each block of the table one color.
@@ -1048,22 +1021,16 @@ test "the warning shows exactly when two lanes can share a color, at any playabl
   var rng = random.new(seed)
   lane_count = rng.between(1, 14)
   patches = Set.of(List.filled_by(lane_count, lane => patch(lane, :ansi16)))
-  var player = with_integers(lane_count, lane_count, playable_size(edit rng))
-  screen = player.read_after("").replace("\n", " ")
+  puzzles = from_file(integers(lane_count), "lanes: {lane_count}")
+  var player = in_puzzle(1, size: playable_size(edit rng), of: puzzles)
+  screen = player.prose_after("")
   expect screen.contains(color_warning) == (patches.size < lane_count)
 
   // Where the instructions give way, the advice about colors never outlasts the warning.
-  crowded = player.read_after("\rh").replace("\n", " ")
+  crowded = player.prose_after("\rh")
   if crowded.contains("one color") {
     expect crowded.contains(color_warning) == (patches.size < lane_count)
   }
-}
-
-// Opens a built-in puzzle, by its number in the list, and types these keys.
-fn in_puzzle(number: Size, keys: Str) -> Player {
-  var player = Player.new()
-  _ = player.press("{down.repeat(number - 1)}\r{keys}")
-  player
 }
 
 // The sorting as it would be typed, with 0 for an unsorted element.
@@ -1103,11 +1070,8 @@ test "undo takes a win away, but not the solved mark" {
   expect player.digits() == "1210" and player.read_after(escape).contains("✓ solved")
 }
 
-// The screen after these keys, with its wrapped lines joined.
-fn Player.prose_after(edit self, keys: Str) -> Text { @read_after(keys).replace("\n", " ") }
-
 test "the keys give ? and u, on one row at 80 columns and on two at 40" {
-  var player = in_puzzle(11, "")
+  var player = in_puzzle(11)
   expect player.read_after("").lines()[23]
     == "↑↓ pick ←→/1-6 sort Enter check ? help u undo h hint x clear Esc list q quit"
 
@@ -1117,7 +1081,7 @@ test "the keys give ? and u, on one row at 80 columns and on two at 40" {
 }
 
 test "help gives a step, a second ? takes it, and only Enter wins" {
-  var player = in_puzzle(1, "")
+  var player = in_puzzle(1)
   expect player.prose_after("?").contains("can still be won. e can go in lane 1. Press ? again")
   expect player.digits() == "0000" and not player.read_after("2").contains("Help:")
   expect player.read_after("?").contains("r must go in lane 1.")
@@ -1206,13 +1170,13 @@ test "help stays open at a key that changes neither" {
 }
 
 test "in a group of 64, following the help wins" {
-  var player = with_integers(64, 32, (80, 24))
+  var player = in_puzzle(1, of: from_file(integers(64), "lanes: 32"))
   expect player.read_after("{"?".repeat(128)}\r").contains("Solved!")
   expect player.game().sorting.members(31) == [31, 63]
 }
 
 test "in a group of 65, help only says that it stops at 64, and undo works" {
-  var player = with_integers(65, 5, (80, 24))
+  var player = in_puzzle(1, of: from_file(integers(65), "lanes: 5"))
   screen = player.read_after("11?")
   expect screen.contains("help stops at 64 elements.") and player.read_after("?") == screen
   _ = player.press("u")
@@ -1257,7 +1221,7 @@ fn Attempt.promise(self) -> Text {
 
 test "the elements that are marked are the ones that a second ? takes out" (seed: u64) {
   var rng = random.new(seed)
-  attempt = Attempt.stuck(catalog.puzzles()[each(0..11)], edit rng)
+  attempt = Attempt.stuck(built_in(each(1..=11)), edit rng)
   var player = attempt.play("?"), taken = List<Text>()
   marked = marked_names(player.read_after(""))
   expect not player.read_after("?").contains("*")
@@ -1272,7 +1236,7 @@ test "the elements that are marked are the ones that a second ? takes out" (seed
 
 test "from 40 by 10 up, help shows all that a second ? does, and the board is in view" (seed: u64) {
   var rng = random.new(seed)
-  attempt = Attempt.stuck(catalog.puzzles()[rng.below(11)], edit rng)
+  attempt = Attempt.stuck(built_in(rng.between(1, 11)), edit rng)
   var player = attempt.play("?")
   promise = attempt.promise()
   for size in [(40, 10), playable_size(edit rng), (80, 24)] {
@@ -1318,7 +1282,8 @@ test "help finds no fault with a lane that's the wrong size, is right, or isn't 
 }
 
 test "a longer name's inverse has brackets" {
-  var player = with_names(6, ["e", "ab", "c", "d", "f", "g", "h", "i"], (100, 24))
+  puzzle = renamed(built_in(7), ["e", "ab", "c", "d", "f", "g", "h", "i"])
+  var player = in_puzzle(1, size: (100, 24), of: [puzzle])
   expect player.read_after("10001?").contains("ab·f·(ab)⁻¹ = h isn't.")
 }
 
@@ -1343,7 +1308,7 @@ fn Attempt.with_full_lane(listed: Puzzle, edit rng: random.Rng) -> Attempt {
 fn Attempt.faults(self) -> List<Text> {
   topic = @puzzle.topic.value
   (identity, digit) = (topic.name(topic.group.identity), @digits[topic.group.identity])
-  names = topic.elements.map(element => element.name)
+  names = names_of(@puzzle)
   lane = names.filter(name => @digit_of(name) == digit)
   var products = List<Text>(), conjugates = List<Text>()
   for a in lane {
@@ -1370,7 +1335,7 @@ fn Attempt.faults(self) -> List<Text> {
 
 test "a lane's fault is true, shows on 80 by 24, and is whole or left out below that" (seed: u64) {
   var rng = random.new(seed)
-  attempt = Attempt.with_full_lane(catalog.puzzles()[rng.below(11)], edit rng)
+  attempt = Attempt.with_full_lane(built_in(rng.between(1, 11)), edit rng)
   var player = attempt.play("?")
   (faults, promise) = (attempt.faults(), attempt.promise())
   for size in [(80, 24), (40, 10), playable_size(edit rng)] {
@@ -1410,16 +1375,8 @@ fn Player.listed(edit self) -> List<Text> {
   lines.lines().filter(line => line.size > 0 and not line.contains("q quit")).map(line => "{line}")
 }
 
-// Opens the first puzzle of a file that has these settings, and the integers mod `count`.
-fn in_file(settings: Str, count: Size) -> Player {
-  text = "{settings}\n{cyclic_table(List.filled_by(count, number => "{number}"))}"
-  var player = Player { app: App.new(lesson.puzzles(text, "Z")), session: ui.Session.new((80, 24)) }
-  _ = player.press("\r")
-  player
-}
-
 test "- adds the clock with three lanes to the list, with a solved mark of its own" {
-  var player = in_puzzle(6, "")
+  var player = in_puzzle(6)
   expect player.read_after("-").starts_with("Hours of a clock, into 3 lanes 12 left to sort")
   expect player.read_after("123123123123\r").contains("Solved!")
 
@@ -1445,7 +1402,7 @@ test "each number of lanes keeps its own sorting and history" {
 }
 
 test "an added puzzle has the general hint, and leaving it closes its help" {
-  var player = in_puzzle(3, "")
+  var player = in_puzzle(3)
   expect player.read_after("-h")
     .contains("Hint: Lanes are all the same size, and the one with e multiplies into itself.")
   expect player.read_after("1?").contains("\nr must go in lane 2.")
@@ -1457,7 +1414,7 @@ test "an added puzzle has the general hint, and leaving it closes its help" {
 }
 
 test "one lane is the fewest, and winning with it doesn't solve the puzzle with two" {
-  var player = in_puzzle(1, "")
+  var player = in_puzzle(1)
   screen = player.read_after("-")
   expect screen.contains("into 1 lane ") and player.read_after("-") == screen
   expect player.read_after("1111\r").contains("Solved!")
@@ -1467,7 +1424,7 @@ test "one lane is the fewest, and winning with it doesn't solve the puzzle with 
 }
 
 test "in a file, + goes to a puzzle that's listed, and - adds one with the file's hint" {
-  var player = in_file("lanes: 2 3\nhint: Try remainders.", 6)
+  var player = in_puzzle(1, of: from_file(integers(6), "lanes: 2 3\nhint: Try remainders."))
   expect player.read_after("+").contains("into 3 lanes") and player.app.current == 1
   expect player.listed() == ["Z 6 2", "Z 6 3"]
 
@@ -1477,7 +1434,7 @@ test "in a file, + goes to a puzzle that's listed, and - adds one with the file'
 }
 
 test "a lane for each element is the most" {
-  var player = in_file("", 2)
+  var player = in_puzzle(1, of: from_file(integers(2)))
   screen = player.read_after("")
   expect screen.contains("into 2 lanes") and player.read_after("+") == screen
   expect player.listed() == ["Z 2 2"]
@@ -1517,7 +1474,7 @@ test "built-in puzzles of the same group lead to each other" {
 }
 
 test "a key with nowhere to go leaves the help, the hint and the scrolling alone" {
-  var player = in_puzzle(6, "")
+  var player = in_puzzle(6)
   player.session.resize((50, 16))
   (keys, last) = each(("---1?hsd", "-"), ("++1?hsd", "+"), ("++112\rsdsd", "+"))
   (screen, before) = (player.read_after(keys), copy player.app)
@@ -1528,8 +1485,8 @@ test "a win and a rejection wait while the player tries another number of lanes"
   var won = in_puzzle(1, "1212\r\r+")
   expect won.read_after("-").contains("Solved!") and won.wait().contains("Lane · lane")
 
-  var rejected = Player.new((54, 14))
-  screen = rejected.read_after("{down.repeat(10)}\r12312345646\r")
+  var rejected = in_puzzle(11, size: (54, 14))
+  screen = rejected.read_after("12312345646\r")
   expect screen.count("!") == 4 and rejected.read_after("-+") == screen
 }
 
@@ -1540,13 +1497,13 @@ test "after a win, Enter goes on to an added puzzle, and from the last one to th
 }
 
 test "if a file lists a number twice, going back finds the puzzle that was left" {
-  var player = in_file("lanes: 2 2 3", 6)
+  var player = in_puzzle(1, of: from_file(integers(6), "lanes: 2 2 3"))
   _ = player.press("22{each("+-", "-+", "++--")}")
   expect player.app.current == 0 and player.digits() == "220000"
 }
 
 test "+ goes to the one puzzle for a number that's listed twice" {
-  var player = in_file("lanes: 2 3 3", 6)
+  var player = in_puzzle(1, of: from_file(integers(6), "lanes: 2 3 3"))
   _ = player.press("+")
   expect player.app.current == 1 and player.listed().size == 2
 }
@@ -1562,7 +1519,8 @@ test "at 80 by 24, the screen mentions + and -, beside the whole of a built-in t
 }
 
 test "a long title gives way to + and - at 80 columns, and they give way to it at 79" {
-  var player = in_file("title: {"Long ".repeat(20)}\nhint: {"Think. ".repeat(300)}", 2)
+  puzzles = from_file(integers(2), "title: {"Long ".repeat(20)}\nhint: {"Think. ".repeat(300)}")
+  var player = in_puzzle(1, of: puzzles)
   expect player.read_after("h").lines()[0].ends_with("…, into 2 lanes 2 left to sort +/- lanes")
   expect player.read_after("12\r").lines()[0].ends_with("…, into 2 lanes +/- lanes")
   player.session.resize((79, 24))
@@ -1570,7 +1528,7 @@ test "a long title gives way to + and - at 80 columns, and they give way to it a
 }
 
 test "a narrow window mentions + and - as soon as they fit" {
-  var player = in_puzzle(1, "")
+  var player = in_puzzle(1)
   player.session.resize((59, 24))
   expect player.read_after("").lines()[0] == "Turns of a square, into 2 lanes 4 left to sort"
   player.session.resize((60, 24))
@@ -1620,7 +1578,7 @@ test "from 40 by 10 up, an added puzzle shows its board and all that a second ? 
 test "with twelve lanes, all eleven elements to take out fit on 40 by 10" {
   var player = in_puzzle(each(6, 10, 11), "++111111111111?")
   player.session.resize((40, 10))
-  names = player.game().puzzle.topic.elements.map(element => element.name)
+  names = names_of(player.game().puzzle)
   screen = player.prose_after("")
   expect screen.contains("take out {names[1..11].join(", ")} and {names[11]} (starred).")
   expect screen.contains("> ") and screen.contains("q quit")
@@ -1656,12 +1614,6 @@ table quotient_sizes(title: Str) -> Str {
 // + or -, or another puzzle's keys.
 data PlainList { players: List<Player>, current: Size }
 
-fn Player.alone_with(puzzle: Puzzle) -> Player {
-  var player = Player { app: App.new([puzzle]), session: ui.Session.new((80, 24)) }
-  _ = player.press("\r")
-  player
-}
-
 fn PlainList.press(edit self, keys: Str) { _ = @players[@current].press(keys) }
 
 fn PlainList.go_to(edit self, position: Size) {
@@ -1688,17 +1640,15 @@ fn PlainList.step(edit self, key: Str) {
 
   identity = from.topic.elements[0].name
   hint = "Lanes are all the same size, and the one with {identity} multiplies into itself."
-  @players.push(
-    Player.alone_with(Puzzle.new(from.topic, count, hint) else panic("it can't be won"))
-  )
+  @players.push(in_puzzle(1, of: [posed(from.topic.value, count, hint)]))
   @go_to(@players.size - 1)
 }
 
 test "any keys do what they do in a plain version of the list" (seed: u64) {
   var rng = random.new(seed)
-  players = catalog.puzzles().map(puzzle => Player.alone_with(puzzle))
+  players = catalog.puzzles().map(puzzle => in_puzzle(1, of: [puzzle]))
   var plain = PlainList { players, current: rng.below(11) }
-  var player = in_puzzle(plain.current + 1, "")
+  var player = in_puzzle(plain.current + 1)
   for _ in 0..20 {
     keys = ["+", "+", "+", "-", "-", "-", "1", "2", "u", "?", "h", "win", "list"][rng.below(13)]
     match keys {
@@ -1725,16 +1675,9 @@ test "any keys do what they do in a plain version of the list" (seed: u64) {
   }
 }
 
-// Opens an instructor's file in which these names add up like hours on a clock.
-fn in_table(names: [Text], size: (Int, Int)) -> Player {
-  puzzles = lesson.puzzles(cyclic_table(names), "Z")
-  var player = Player { app: App.new(puzzles), session: ui.Session.new(size) }
-  _ = player.press("\r")
-  player
-}
-
 test "a rejection's names are cut to fit on 40 by 10, and are whole again on 80 by 24" {
-  var player = in_table([0, 90, 180, 270].map(angle => "turn_{angle}_degrees_clockwise"), (40, 10))
+  puzzles = from_file([0, 90, 180, 270].map(angle => "turn_{angle}_degrees_clockwise"))
+  var player = in_puzzle(1, size: (40, 10), of: puzzles)
   expect player.prose_after("1122\r").contains(
     "! turn_0_degree… · turn_0_degree… = turn_0_degree… in lane 1 . "
       + "! turn_90_degre… · turn_90_degre… = turn_180_degr… in lane 2 ."
@@ -1750,7 +1693,7 @@ test "a rejection's names are cut to fit on 40 by 10, and are whole again on 80 
 
 test "names of 300 letters leave room for both products on 80 by 24" {
   letters = ["a", "b", "c", "d"]
-  var player = in_table(letters.map(letter => letter.repeat(300)), (80, 24))
+  var player = in_puzzle(1, of: from_file(letters.map(letter => letter.repeat(300))))
   [a, b, c, _] = letters.map(letter => "{letter.repeat(13)}…") else panic("there are four")
   expect player.prose_after("1122\r")
     .contains("! {a} · {a} = {a} in lane 1 . ! {b} · {b} = {c} in lane 2 .")
@@ -1764,17 +1707,14 @@ fn some_renamed_puzzle(edit rng: random.Rng) -> Puzzle {
   listed = if rng.below(4) == 0 {
     some_added_puzzle(edit rng)
   } else {
-    catalog.puzzles()[rng.below(11)]
+    built_in(rng.between(1, 11))
   }
 
   (before, after) = (paddings[rng.below(paddings.size)], paddings[rng.below(paddings.size)])
   longest = [8, 30, 400][rng.below(3)]
-  elements = listed.topic.elements.map(element => Element {
-    name: before.repeat(rng.below(4)) + element.name + after.repeat(rng.below(longest)),
-  })
-
-  topic = Frozen.of(Topic { ..listed.topic.value, elements })
-  Puzzle.new(topic, listed.lane_count, listed.hint) else panic("it can't be posed")
+  renamed(listed, names_of(listed).map(name => {
+    before.repeat(rng.below(4)) + name + after.repeat(rng.below(longest))
+  }))
 }
 
 // Leaves out what wrapping can add or take away.
@@ -1822,7 +1762,7 @@ const widen = "Widen the window"
 fn rotations() -> List<Text> { [0, 90, 180, 270].map(angle => "rotate_by_{angle}") }
 
 test "a table whose products would read the same asks for a wider window, and play goes on" {
-  var player = in_table(rotations(), (each(40, 50), 14))
+  var player = in_puzzle(1, size: (each(40, 50), 14), of: from_file(rotations()))
   screen = player.read_after("")
   expect screen.lines()[1].ends_with(widen) and screen.contains("> rotate_by_0")
   expect not screen.contains("Row · column") and screen.contains("q quit")
@@ -1841,13 +1781,14 @@ test "a table whose products would read the same asks for a wider window, and pl
 }
 
 test "at 60 columns, that table has whole names" {
-  var player = in_table(rotations(), (60, 14))
+  var player = in_puzzle(1, size: (60, 14), of: from_file(rotations()))
   screen = player.read_after("")
   expect screen.contains("rotate_by_270 rotate_by_270\n") and not screen.contains(widen)
 }
 
 test "a narrow table still shows if its cut names differ" {
-  var player = in_table(["identity", "quarter_turn", "half_turn", "three_quarters"], (40, 14))
+  puzzles = from_file(["identity", "quarter_turn", "half_turn", "three_quarters"])
+  var player = in_puzzle(1, size: (40, 14), of: puzzles)
   expect player.read_after("").lines()[3..7].map(line => line.cut_last(' ').1 else "")
     == ["i…", "q…", "h…", "t…"]
 }
@@ -1862,7 +1803,7 @@ test "the board never draws two elements alike, at any width" (seed: u64) {
   })
 
   // With a lane for each element, a word's color says which element it stands for.
-  puzzles = lesson.puzzles("lanes: 4\n{cyclic_table(names)}", "") catch _ { return }
+  puzzles = from_file(names, "lanes: 4") catch _ { return }
   var player = Attempt { puzzle: puzzles[0], digits: [1, 2, 3, 4] }.play("")
   for columns in 38..=70 {
     player.session.resize((columns, rng.between(9, 24)))
@@ -1885,7 +1826,7 @@ test "the table gives way exactly when its cut names would be the same" (seed: u
 
   // These are as long, and differ from their first letters. They show where each name is cut.
   plain_names = List.filled_by(4, at => "{at}{names[at][1..]}")
-  var player = in_table(names, (80, 24)), plain = in_table(plain_names, (80, 24))
+  var player = in_puzzle(1, of: from_file(names)), plain = in_puzzle(1, of: from_file(plain_names))
   for columns in 40..=70 {
     player.session.resize((columns, 24))
     plain.session.resize((columns, 24))
@@ -1903,8 +1844,7 @@ test "the table gives way exactly when its cut names would be the same" (seed: u
 }
 
 test "a rejection whose cells are far apart scrolls to one of them, and so does coming back" {
-  var player = Player.new((40, 10))
-  _ = player.press("{down.repeat(5)}\r310100100101")
+  var player = in_puzzle(6, "310100100101", size: (40, 10))
   for keys in ["\r", "{escape}\r", "+-"] {
     screen = player.read_after(keys)
     expect screen.contains("! 1h · 11h = 0h in lane 3 .\n! 3h · 3h = 6h in lane 1 .")
@@ -1917,7 +1857,8 @@ test "a rejection whose cells are far apart scrolls to one of them, and so does 
 }
 
 test "a cell that the window cuts short still has its flag" {
-  var player = in_table(["identity", "quarter_turn", "half_turn", "three_quarters"], (40, 14))
+  puzzles = from_file(["identity", "quarter_turn", "half_turn", "three_quarters"])
+  var player = in_puzzle(1, size: (40, 14), of: puzzles)
   expect player.read_after("1122\r").lines()[3].ends_with("identity !i…")
 }
 
@@ -1940,7 +1881,7 @@ test "wherever a rejection's cells are, a table that scrolls to it shows a flag"
   puzzle = if rng.below(2) == 0 {
     some_renamed_puzzle(edit rng)
   } else {
-    catalog.puzzles()[rng.between(8, 10)]
+    built_in(rng.between(9, 11))
   }
 
   // In most clashes, the first cell is above the second and to its left. This looks for others.
@@ -1964,7 +1905,7 @@ test "wherever a rejection's cells are, a table that scrolls to it shows a flag"
 }
 
 test "the list has one puzzle for a number of lanes that a file gives twice" {
-  var player = in_file("lanes: 3 2 {each("3", "03", "2 2 3")}", 6)
+  var player = in_puzzle(1, of: from_file(integers(6), "lanes: 3 2 {each("3", "03", "2 2 3")}"))
   expect player.listed() == ["Z 6 3", "Z 6 2"]
 }
 
@@ -1986,8 +1927,7 @@ fn Player.top_of_table(edit self) -> List<Text> {
 }
 
 test "scrolling leaves a rejection's cells, even through a resize, until Enter goes back to them" {
-  var player = Player.new((40, 10))
-  _ = player.press("{down.repeat(5)}\r310100100101\r")
+  var player = in_puzzle(6, "310100100101\r", size: (40, 10))
   expect player.top_of_table() == ["11h 0h 2h", "1h 0h! 1h 3h"]
   _ = player.press("s")
   expect player.top_of_table() == ["11h 0h 2h", "3h 2h 3h 5h"]
@@ -1998,14 +1938,15 @@ test "scrolling leaves a rejection's cells, even through a resize, until Enter g
 }
 
 test "the table scrolls behind a request for a wider window" {
-  var player = in_table(rotations(), (40, 14))
+  var player = in_puzzle(1, size: (40, 14), of: from_file(rotations()))
   expect player.read_after("dd").contains(widen)
   player.session.resize((60, 14))
   expect player.top_of_table() == ["rotate_by_180", "rotate_by_0 rotate_by_180"]
 }
 
 test "help has whole names where a rejection's are cut, and both leave room for the keys" {
-  var player = in_table([0, 90, 180, 270].map(angle => "turn_{angle}_degrees_clockwise"), (40, 10))
+  puzzles = from_file([0, 90, 180, 270].map(angle => "turn_{angle}_degrees_clockwise"))
+  var player = in_puzzle(1, size: (40, 10), of: puzzles)
   keys = "↑↓ pick ←→/1-2 sort Enter check ? help u undo h hint x clear Esc list q quit"
   rejected = player.prose_after("1122\r")
   expect rejected.contains("! turn_90_degre… · turn_90_degre… = turn_180_degr…")
