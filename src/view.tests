@@ -75,21 +75,10 @@ fn Player.wait(edit self) -> Text {
   @read_after("")
 }
 
-// Returns the small table's rows, which are to the right of the lanes and above the message.
-fn Player.table_rows(edit self) -> List<Text> {
-  screen = @press("").text()
-  lines = screen.lines()
-  start = lines[1].find_bytes("Lane · lane") else panic("the table hasn't collapsed")
-  rows = lines[2..lines.size - message_rows - 1].map(line => {
-    var row = ""
-    for column, char in line.char_list() {
-      if column >= start { row.push_char(char) }
-    }
-
-    row.words().list().join(" ")
-  })
-
-  rows.filter(row => not row.is_empty())
+// Returns the rows of a table that has collapsed.
+fn Player.small_table(edit self) -> List<Text> {
+  expect @read_after("").lines()[1].contains("Lane · lane")
+  @board().table_rows()
 }
 
 test "the list shows the puzzles, and Enter opens one" {
@@ -243,7 +232,7 @@ test "after a win the table collapses to the lanes' own, and Space unfolds it" {
   expect player.read_after("231231\r").contains("Row · column")
 
   _ = player.wait()
-  expect player.table_rows() == ["1 2 3", "1 3 1 2", "2 1 2 3", "3 2 3 1"]
+  expect player.small_table() == ["1 2 3", "1 3 1 2", "2 1 2 3", "3 2 3 1"]
   expect player.read_after(" ").contains("Its identity is lane 2")
   expect player.wait().contains("? 1 2 3 r² r⁵ e r³ r r⁴")
 }
@@ -310,7 +299,8 @@ test "the small table on the screen agrees with every product" (seed: u64) {
   _ = player.press("\r")
 
   // Row 0 and column 0 are the headings, so a lane's number is also its position.
-  rows = player.table_rows().map(row => row.words().map(word => word.to_int() else panic("{word}")))
+  rows =
+    player.small_table().map(row => row.words().map(word => word.to_int() else panic("{word}")))
   expect rows[0] == List.filled_by(attempt.puzzle.lane_count, lane => lane + 1)
   for a, row in digits {
     expect rows[row][0] == row
@@ -320,7 +310,7 @@ test "the small table on the screen agrees with every product" (seed: u64) {
 
 test "the last puzzle's lanes don't commute, and a cell is its row times its column" {
   var player = in_puzzle(11, "123123456456\r\r")
-  expect player.table_rows() == [
+  expect player.small_table() == [
     "1 2 3 4 5 6",
     "1 1 2 3 4 5 6",
     "2 2 3 1 5 6 4",  // r·f is rf, in lane 5.
@@ -426,11 +416,12 @@ fn labels_in(runs: [Run]) -> List<Label> {
 fn Player.board(edit self) -> Board {
   frame = @press("")
   key_rows = tui.wrap(game_key_list(@game()), frame.columns - 2 * margin).size
-  Board.of(frame.runs()[..frame.rows - message_rows - key_rows].map(runs => labels_in(runs)))
+  Board.of(frame, frame.rows - message_rows - key_rows)
 }
 
-// Splits a screen's rows, from its title down, at the table's caption.
-fn Board.of(rows: [List<Label>]) -> Board {
+// Splits a screen's first rows, counting its title, at the table's caption.
+fn Board.of(frame: tui.Frame, row_count: Size) -> Board {
+  rows = frame.runs()[..row_count].map(runs => labels_in(runs))
   caption = rows[1].first_where(label => label.text is "Row" | "Lane") else panic("no caption")
   var board = Board {}
   for row in rows[2..] {
@@ -440,6 +431,13 @@ fn Board.of(rows: [List<Label>]) -> Board {
   }
 
   board
+}
+
+// The headings and then each row, with a ! after a cell that's flagged.
+fn Board.table_rows(self) -> List<Text> {
+  @table.map(
+    row => row.map(label => label.text + if label.is_flagged { "!" } else { "" }).join(" ")
+  )
 }
 
 // Each cell has to be the product of the headings that are shown for it, in its lane's color.
@@ -775,7 +773,7 @@ test "long names don't keep the small table from fitting" {
   puzzle = renamed(built_in(1), ["stay", "quarter", "half", "three_quarters"])
   var player = in_puzzle(1, of: [puzzle])
   _ = player.press("1212\r\r")
-  expect player.table_rows() == ["1 2", "1 1 2", "2 2 1"]
+  expect player.small_table() == ["1 2", "1 1 2", "2 2 1"]
 }
 
 test "the small table is the same however long the names are" (seed: u64) {
@@ -790,7 +788,7 @@ test "the small table is the same however long the names are" (seed: u64) {
   var padded = in_puzzle(1, of: [renamed(puzzle, names.map(name => name + padding))])
   _ = plain.press("{keys}\r\r")
   _ = padded.press("{keys}\r\r")
-  expect padded.table_rows() == plain.table_rows()
+  expect padded.small_table() == plain.small_table()
 }
 
 test "the title doesn't crowd out the number of lanes" {
@@ -948,10 +946,9 @@ fn Attempt.expect_board_in_view(self, picked: Size, frame: tui.Frame) {
   lines = screen.lines()
   end = lines.find_where(line => line.starts_with(" No:") or line.starts_with(" Help:"))
     else lines.size
-  rows = frame.runs()[..end].map(runs => labels_in(runs))
-  board = Board.of(rows)
+  board = Board.of(frame, end)
   pointer = lines.find_where(line => line.starts_with(" >")) else panic("no pointer")
-  token = rows[pointer][0]
+  token = labels_in(frame.runs()[..end][pointer])[0]
   above = board.lanes[0].min_by(heading => (heading.column - token.column).abs())
   expect token.text == @puzzle.topic.name(picked)
   expect above?.text == if @digits[picked] == 0 { "?" } else { "{@digits[picked]}" }
@@ -1769,12 +1766,11 @@ test "a table whose products would read the same asks for a wider window, and pl
   expect screen.lines()[2..7].all(line => not line.contains("…"))
 
   expect not player.read_after("12n").contains(widen)
-  expect player.board().table[0].map(label => label.text) == ["1", "2", "?", "?"]
+  expect player.board().table_rows()[0] == "1 2 ? ?"
   expect player.read_after("n").contains(widen)
 
   expect player.read_after("12\r").contains("Solved!") and not player.wait().contains(widen)
-  expect player.board().table.map(row => row.map(label => label.text).join(" "))
-    == ["1 2", "1 1 2", "2 2 1"]
+  expect player.small_table() == ["1 2", "1 1 2", "2 2 1"]
 
   _ = player.press(" ")
   expect player.wait().contains(widen)
@@ -1849,8 +1845,7 @@ test "a rejection whose cells are far apart scrolls to one of them, and so does 
     screen = player.read_after(keys)
     expect screen.contains("! 1h · 11h = 0h in lane 3 .\n! 3h · 3h = 6h in lane 1 .")
 
-    [headings, row] = Board.of(player.press("").runs()[..4].map(runs => labels_in(runs))).table
-      else panic("there's one row")
+    [headings, row] = Board.of(player.press(""), 4).table else panic("there's one row")
     column = row[1..].find_where(cell => cell.is_flagged) else panic("nothing is flagged")
     expect "{row[0].text} · {headings[column].text}" is "1h · 11h" | "3h · 3h"
   }
@@ -1919,12 +1914,8 @@ test "lane numbers stay on from one puzzle to the next, but the hint doesn't" {
   }
 }
 
-// The headings and the first row of a table, with a ! after a cell that's flagged.
-fn Player.top_of_table(edit self) -> List<Text> {
-  Board.of(@press("").runs()[..4].map(runs => labels_in(runs))).table.map(row => {
-    row.map(label => if label.is_flagged { "{label.text}!" } else { label.text }).join(" ")
-  })
-}
+// The headings and the first row, which even a crowded screen has.
+fn Player.top_of_table(edit self) -> List<Text> { Board.of(@press(""), 4).table_rows() }
 
 test "scrolling leaves a rejection's cells, even through a resize, until Enter goes back to them" {
   var player = in_puzzle(6, "310100100101\r", size: (40, 10))
