@@ -681,7 +681,7 @@ test "what's said to be missing needn't be the selected element, or the last lan
   expect in_puzzle(1).read_after("2222\r").contains("but lane 1 is empty.")
 }
 
-test "a rejection shows long names whole, though they look alike in the table" {
+test "a rejection shows names of over 14 columns whole, where it has room" {
   puzzle = renamed(built_in(1), names_of(built_in(1)).map(name => "turn_of_a_square_{name}"))
   var player = Attempt { puzzle, digits: [1, 1, 2, 2] }.play()
   expect player.prose_after("")
@@ -844,23 +844,33 @@ fn asks_to_enlarge(screen: Str) -> Bool {
   if shown.strip_suffix("…") is some(start) { whole.starts_with(start) } else { shown == whole }
 }
 
-test "at any size, a rejection is whole or the window is too small and says so" (seed: u64) {
+test "at any size, a whole rejection and the board show, or a request to enlarge" (seed: u64) {
   var rng = random.new(seed)
-  attempt = Attempt.near_miss(built_in(rng.between(1, 11)), edit rng)
-  if not attempt.has_clash() { return }
+  listed = some_puzzle(each(Origin.all), edit rng)
+  attempt = if each(true, false) {
+    Attempt.near_miss(listed, edit rng)
+  } else {
+    Attempt.stuck(listed, edit rng)
+  }
 
   var player = attempt.play()
-  rejection = player.read_after("").lines()[19..22].join(" ")
-  expect rejection.starts_with("No:") and rejection.count("=") == 2
-  for _ in 0..12 {
-    (columns, rows) = some_size(edit rng)
+  (rejection, has_clash) = (player.read_after("").lines()[19..22].join(" "), attempt.has_clash())
+  expect (rejection.starts_with("No:") and rejection.count("=") == 2) == has_clash
+
+  others = List.filled_by(12, _ => some_size(edit rng))
+  for (columns, rows) in [(40, 10), playable_size(edit rng), (80, 24)] + others {
     player.session.resize((columns, rows))
-    screen = player.prose_after("h")
-    expect if columns < 40 or rows < 10 {
-      asks_to_enlarge(screen)
-    } else {
-      screen.contains(rejection)
+    if columns < 40 or rows < 10 {
+      expect asks_to_enlarge(player.read_after("h"))
+      continue
     }
+
+    attempt.expect_board_in_view(0, player.press(""))
+    for _ in 0..2 {
+      expect player.prose_after("h").contains(rejection) or not has_clash
+    }
+
+    player.session.advance(collapse_beat)
   }
 }
 
@@ -926,18 +936,26 @@ fn playable_size(edit rng: random.Rng) -> (Int, Int) {
   (40 + rng.below(rng.between(1, 80)), 10 + rng.below([1, 3, 30][rng.below(3)]))
 }
 
-test "from 40 by 10 up, the list shows the chosen puzzle" (seed: u64) {
+fn expect_chosen(list: tui.Frame, puzzle: Puzzle) {
+  chosen = ui.highlighted_text(list)
+  words = chosen.words().list()
+  expect chosen.starts_with(puzzle.topic.title[..9])
+  expect words.last_items(2).join(" ") == "{puzzle.topic.group.size()} {puzzle.lane_count}"
+}
+
+test "from 40 by 10 up, the list shows the chosen puzzle, built-in or added" (seed: u64) {
   var rng = random.new(seed), player = Player.new()
   for puzzle in catalog.puzzles() {
     player.session.resize(some_size(edit rng))
     _ = player.press("")
     player.session.resize(playable_size(edit rng))
-    chosen = ui.highlighted_text(player.press(""))
-    words = chosen.words().list()
-    expect chosen.starts_with(puzzle.topic.title[..9])
-    expect words.last_items(2).join(" ") == "{puzzle.topic.group.size()} {puzzle.lane_count}"
+    expect_chosen(player.press(""), puzzle)
     _ = player.press(down)
   }
+
+  player = in_puzzle(6, "---+++++")
+  player.session.resize(playable_size(edit rng))
+  expect_chosen(player.press(escape), posed(built_in(6).topic.value, 12))
 }
 
 // The pointer is at the picked element, under its lane's number, and the table's first row is true.
@@ -1233,7 +1251,8 @@ test "the elements that are marked are the ones that a second ? takes out" (seed
 
 test "from 40 by 10 up, help shows all that a second ? does, and the board is in view" (seed: u64) {
   var rng = random.new(seed)
-  attempt = Attempt.stuck(built_in(rng.between(1, 11)), edit rng)
+  origin = each(Origin.all)
+  attempt = Attempt.stuck(some_puzzle(origin, edit rng), edit rng)
   var player = attempt.play("?")
   promise = attempt.promise()
   for size in [(40, 10), playable_size(edit rng), (80, 24)] {
@@ -1242,7 +1261,7 @@ test "from 40 by 10 up, help shows all that a second ? does, and the board is in
     for _ in 0..2 {
       screen = player.prose_after("h")
       expect screen.replace(" must go", " may go").replace(" can go", " may go").contains(promise)
-      if size == (80, 24) {
+      if size == (80, 24) and origin is :built_in {
         expect not screen.contains("scroll") and not screen.contains("…")
       }
     }
@@ -1493,7 +1512,7 @@ test "after a win, Enter goes on to an added puzzle, and from the last one to th
   expect player.read_after("1111\r\r\r").count("✓ solved") == 2
 }
 
-test "if a file lists a number twice, going back finds the puzzle that was left" {
+test "a number that's listed twice is one puzzle, which keeps its sorting through + and -" {
   var player = in_puzzle(1, of: from_file(integers(6), "lanes: 2 2 3"))
   _ = player.press("22{each("+-", "-+", "++--")}")
   expect player.app.current == 0 and player.digits() == "220000"
@@ -1533,43 +1552,15 @@ test "a narrow window mentions + and - as soon as they fit" {
     == "Turns of a square, into 2 lanes 4 left to sort +/- lanes"
 }
 
-// One of the puzzles that + and - add for a built-in group.
-fn some_added_puzzle(edit rng: random.Rng) -> Puzzle {
-  var player = in_puzzle(rng.between(1, 11), "---+++++")
-  added = player.app.games[11..]
-  added[rng.below(added.size)].puzzle
-}
+type Origin = built_in | added
 
-test "from 40 by 10 up, an added puzzle shows its board and all of a rejection" (seed: u64) {
-  var rng = random.new(seed)
-  attempt = Attempt.stuck(some_added_puzzle(edit rng), edit rng)
-  var player = attempt.play()
-  rejection = player.read_after("").lines()[19..22].join(" ")
-  expect (rejection.starts_with("No:") and rejection.count("=") == 2) == attempt.has_clash()
-  for size in [(40, 10), playable_size(edit rng), (80, 24)] {
-    player.session.resize(size)
-    attempt.expect_board_in_view(0, player.press(""))
-    for _ in 0..2 {
-      expect player.prose_after("h").contains(rejection) or not attempt.has_clash()
-    }
+// One of the puzzles that come with the game, or one that + and - add for a built-in group.
+fn some_puzzle(origin: Origin, edit rng: random.Rng) -> Puzzle {
+  number = rng.between(1, 11)
+  if origin is :built_in { return built_in(number) }
 
-    player.session.advance(collapse_beat)
-  }
-}
-
-test "from 40 by 10 up, an added puzzle shows its board and all that a second ? does" (seed: u64) {
-  var rng = random.new(seed)
-  attempt = Attempt.stuck(some_added_puzzle(edit rng), edit rng)
-  var player = attempt.play("?")
-  promise = attempt.promise()
-  for size in [(40, 10), playable_size(edit rng), (80, 24)] {
-    player.session.resize(size)
-    attempt.expect_board_in_view(0, player.press(""))
-    for _ in 0..2 {
-      screen = player.prose_after("h")
-      expect screen.replace(" must go", " may go").replace(" can go", " may go").contains(promise)
-    }
-  }
+  added = in_puzzle(number, "---+++++").app.games[11..].map(game => game.puzzle)
+  added[rng.below(added.size)]
 }
 
 test "with twelve lanes, all eleven elements to take out fit on 40 by 10" {
@@ -1579,13 +1570,6 @@ test "with twelve lanes, all eleven elements to take out fit on 40 by 10" {
   screen = player.prose_after("")
   expect screen.contains("take out {names[1..11].join(", ")} and {names[11]} (starred).")
   expect screen.contains("> ") and screen.contains("q quit")
-}
-
-test "from 40 by 10 up, the list shows an added puzzle when it's the chosen one" (seed: u64) {
-  var rng = random.new(seed), player = in_puzzle(6, "---+++++")
-  player.session.resize(playable_size(edit rng))
-  chosen = ui.highlighted_text(player.press(escape))
-  expect chosen.starts_with("Hours of") and chosen.words().list().last_items(2) == ["12", "12"]
 }
 
 test "the widest rejection of a built-in group leaves a row for the board on 40 by 10" {
@@ -1701,12 +1685,7 @@ const paddings: List<Text> = ["_", "a-", "回", "e\u{301}", "(", ")", "…", "\u
 
 // Any built-in group, with any number of lanes, under names that an instructor's file could have.
 fn some_renamed_puzzle(edit rng: random.Rng) -> Puzzle {
-  listed = if rng.below(4) == 0 {
-    some_added_puzzle(edit rng)
-  } else {
-    built_in(rng.between(1, 11))
-  }
-
+  listed = some_puzzle(if rng.below(4) == 0 { :added } else { :built_in }, edit rng)
   (before, after) = (paddings[rng.below(paddings.size)], paddings[rng.below(paddings.size)])
   longest = [8, 30, 400][rng.below(3)]
   renamed(listed, names_of(listed).map(name => {
