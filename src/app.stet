@@ -1,7 +1,8 @@
 // All the games, and which one is open.
 import ./game { Game }
-import ./grid { Cell, Corner }
+import ./grid { Corner }
 import ./puzzle { Direction, Puzzle }
+import ./scroll { Scroll }
 import ./sorting { can_be_won }
 
 pub const collapse_steps = 12
@@ -13,8 +14,7 @@ pub type Collapse = Int where 0 <= it <= collapse_steps
 pub data Display {
   shows_hint: Bool = false,
   shows_lane_numbers: Bool = false,  // in place of names, for those who can't go by color
-  corner: Corner = Corner {},
-  sought_cells: List<Cell> = [],  // one is kept in view, until the player scrolls
+  scroll: Scroll = :at(Corner {}),
   collapse: Collapse = 0,
   collapse_goal: Collapse = collapse_steps,
 }
@@ -53,6 +53,7 @@ spec fn App.has_no_repeats(self) -> Bool {
 pub fn App.open(edit self) {
   @is_playing = true
   @reset_display()
+  @display.scroll.seek_rejection(@games[@current])
 }
 
 // Opens the same group with more lanes or fewer. Returns false if there's nowhere to go.
@@ -124,7 +125,7 @@ pub fn App.proceed(edit self) {
   edit game = @games[@current]
   if not game.is_won() {
     game.check()
-    if game.is_won() { @reset_display() }
+    if game.is_won() { @reset_display() } else { @display.scroll.seek_rejection(game) }
   } else if @display.is_animating() {
     @display.collapse = @display.collapse_goal
   } else if @current + 1 < @games.size {

@@ -31,23 +31,16 @@ pub fn least_width(count: Size, label_width: Size) -> Size {
   label_width + count * (label_width + 1) + flag_width
 }
 
-// Moves the corner, but no further than it takes to bring the table's edge into view.
+// Goes no further than `last`, which brings the table's edge into view.
+pub fn Corner.within(self, last: Corner) -> Corner { @moved((0, 0), last) }
+
 pub fn Corner.moved(self, by: (Int, Int), last: Corner) -> Corner {
-  Corner {
-    row: (min(@row, last.row) + by.0).clamp(0, last.row),
-    column: (min(@column, last.column) + by.1).clamp(0, last.column),
-  }
+  Corner { row: (@row + by.0).clamp(0, last.row), column: (@column + by.1).clamp(0, last.column) }
 }
 
-// Stays put if any of these cells is in view, and otherwise goes to the first. The table has
-// `count` rows and columns.
-pub fn Corner.showing_one_of(self, cells: [Cell], last: Corner, count: Size) -> Corner {
-  first = cells.first() else return self
-  is_shown = cells.any(cell => {
-    0 <= cell.row - @row < count - last.row and 0 <= cell.column - @column < count - last.column
-  })
-
-  if is_shown { self } else { Corner {}.moved((first.row, first.column), last) }
+// Whether a cell is in view, in a table of `count` rows and columns that scrolls as far as `last`.
+pub fn Corner.shows(self, cell: Cell, last: Corner, count: Size) -> Bool {
+  0 <= cell.row - @row < count - last.row and 0 <= cell.column - @column < count - last.column
 }
 
 // The corner when the table is scrolled all the way down and to the right.

@@ -2,7 +2,7 @@
 import extra/tui { Frame, Style }
 import ./app { Collapse, Display, collapse_steps }
 import ./game { Game }
-import ./grid { Cell, Corner, Scale }
+import ./grid { Corner, Scale }
 import ./group { Group }
 import ./sorting { Product }
 import ./tile { Tile }
@@ -37,9 +37,7 @@ fn Layout.new(game: Game, display: Display, size: (Size, Size)) -> Layout {
   }
 
   last_corner = scale.last_corner(room, count)
-  corner = display.corner.moved((0, 0), last_corner)
-    .showing_one_of(display.sought_cells, last_corner, count)
-  Layout { room, scale, corner, last_corner }
+  Layout { room, scale, corner: display.scroll.corner(last_corner, count), last_corner }
 }
 
 fn shown_quotient(game: Game, display: Display) -> read Group? {
@@ -66,29 +64,7 @@ fn shrinking(first: Int, last: Size, collapse: Collapse) -> Size {
 // Scrolls a table that's drawn at this size, by some rows and columns.
 pub fn scroll(game: Game, edit display: Display, size: (Size, Size), by: (Int, Int)) {
   layout = Layout.new(game, display, size)
-  display.corner = layout.corner.moved(by, layout.last_corner)
-  display.sought_cells = []
-}
-
-// Scrolls to the cells that a rejection names, in case the table doesn't fit. This corner shows
-// both if any does, but it may show neither, and that depends on the size that the table gets.
-pub fn scroll_to_clash(game: Game, edit display: Display) {
-  some(:rejected(clash)) = game.verdict else return
-  order = game.sorting.in_lane_order()
-  (first, second) = (cell_of(clash.first, order), cell_of(clash.second, order))
-  display.corner = Corner {
-    row: min(first.row, second.row),
-    column: min(first.column, second.column),
-  }
-
-  display.sought_cells = [first, second]
-}
-
-fn cell_of(product: Product, order: [Size]) -> Cell {
-  Cell {
-    row: order.find(product.left) else panic("every element has a row"),
-    column: order.find(product.right) else panic("every element has a column"),
-  }
+  display.scroll = :at(layout.corner.moved(by, layout.last_corner))
 }
 
 pub fn draw(edit frame: Frame, game: Game, display: Display) {

@@ -92,10 +92,7 @@ fn menu(edit app: App, columns: Size, rows: Size) {
   })
 
   ui.styled_text(key_list("  ", [("↑↓", "choose"), ("Enter", "play"), ("q", "quit")]))
-  if ui.is_pressed(:enter) {
-    app.open()
-    table_view.scroll_to_clash(app.games[app.current], edit app.display)
-  }
+  if ui.is_pressed(:enter) { app.open() }
 }
 
 fn menu_cell(game: Game, column: Size) {
@@ -178,15 +175,9 @@ fn status_of(game: Game) -> Run {
 
 fn game_keys(edit app: App) {
   sorting_keys(edit app.games[app.current])
-  if ui.is_pressed(:enter) {
-    app.proceed()
-    table_view.scroll_to_clash(app.games[app.current], edit app.display)
-  }
-
+  if ui.is_pressed(:enter) { app.proceed() }
   for (key, direction) in lane_keys {
-    if ui.is_pressed(:char(key)) and app.step_lanes(direction) {
-      table_view.scroll_to_clash(app.games[app.current], edit app.display)
-    }
+    if ui.is_pressed(:char(key)) { _ = app.step_lanes(direction) }
   }
 
   if ui.is_pressed(:char('h')) { app.display.shows_hint = not app.display.shows_hint }
