@@ -1,7 +1,7 @@
 // All the games, and which one is open.
 import ./game { Game }
 import ./grid { Corner }
-import ./puzzle { Direction, Puzzle }
+import ./puzzle { Direction, Puzzle, has_no_repeats }
 import ./scroll { Scroll }
 import ./sorting { can_be_won }
 
@@ -26,34 +26,28 @@ pub fn Display.animate(edit self) { @collapse += (@collapse_goal - @collapse).si
 pub fn Display.reverse_collapse(edit self) { @collapse_goal = collapse_steps - @collapse_goal }
 
 // Each game keeps its sorting while the player is elsewhere.
-pub data App {
-  games: List<Game>,
-  current: Size = 0,
-  is_playing: Bool = false,
-  display: Display = Display {},
+pub type App {
+  pub readonly games: List<Game>,
+  pub current: Size = 0,
+  pub is_playing: Bool = false,
+  pub display: Display = Display {},
 } where current < games.size
+  // **The list never has the same puzzle twice.** All code that changes an App has to keep this.
+  claim has_no_repeats(@games.map(game => game.puzzle))
 
+// `lesson.puzzles` is proved to give no repeats. The built-in list is only checked, as this runs.
 pub fn App.new(puzzles: [Puzzle]) -> App {
-  require not puzzles.is_empty()
-  require every later, puzzle in puzzles {
-    not puzzles[..later].any(other => other.is_same_as(puzzle))
-  }
-
-  claim result.has_no_repeats()
+  require not puzzles.is_empty() and has_no_repeats(puzzles)
 
   App { games: puzzles.map(puzzle => Game.new(puzzle)) }
 }
 
-spec fn App.has_no_repeats(self) -> Bool {
-  every later, game in @games {
-    every earlier in 0..later { not @games[earlier].puzzle.is_same_as(game.puzzle) }
-  }
-}
+pub fn App.game(self) -> edit Game { @games[@current] }
 
 pub fn App.open(edit self) {
   @is_playing = true
   @reset_display()
-  @display.scroll.seek_rejection(@games[@current])
+  @display.scroll.seek_rejection(@game())
 }
 
 // Opens the same group with more lanes or fewer. Returns false if there's nowhere to go.
@@ -70,16 +64,6 @@ pub fn App.step_lanes(edit self, direction: Direction) -> Bool {
   // **Going to another number of lanes loses nothing.**
   claim @games.size >= games.size and every at, game in games { @games[at].has_work_of(game) }
 
-  // **It never adds a puzzle that the list already has.**
-  claim every at in games.size..@games.size {
-    added = @games[at].puzzle
-    every earlier in @games[..at] {
-      earlier.puzzle.topic != added.topic or earlier.puzzle.lane_count != added.lane_count
-    }
-  }
-
-  claim if (old self).has_no_repeats() { @has_no_repeats() }
-
   // All that it adds is the puzzle that it opens.
   claim every at in games.size..@games.size {
     at == @current
@@ -87,8 +71,8 @@ pub fn App.step_lanes(edit self, direction: Direction) -> Bool {
       and if from.topic.hint is some(hint) { @games[at].puzzle.hint == hint }
   }
 
-  puzzle = @games[@current].puzzle.neighbor(direction) else return false
-  @games[@current].close_help()
+  puzzle = @game().puzzle.neighbor(direction) else return false
+  @game().close_help()
   position = @games.find_where(game => game.puzzle.is_same_as(puzzle)) else @games.size
   if position == @games.size { @games.push(Game.new(puzzle)) }
   @current = position
@@ -99,7 +83,6 @@ pub fn App.step_lanes(edit self, direction: Direction) -> Bool {
 // **Going to another number of lanes and back** opens the very game that was left, as it was left.
 pub fn comes_back(take app: App, there: Direction, back: Direction) -> ProofOnly<Bool> {
   require there != back
-  proved require app.has_no_repeats()
   claim result
 
   spec (position, game) = (app.current, app.games[app.current])
@@ -122,7 +105,7 @@ fn App.reset_display(edit self) {
 // Does what comes next: checks the sorting, or finishes the collapse, or leaves a puzzle that's
 // won.
 pub fn App.proceed(edit self) {
-  edit game = @games[@current]
+  edit game = @game()
   if not game.is_won() {
     game.check()
     if game.is_won() { @reset_display() } else { @display.scroll.seek_rejection(game) }

@@ -1,22 +1,23 @@
 // Turns an instructor's file into puzzles, or says why it can't be played.
 import ./cosets
 import ./group { Flaw, Group }
-import ./puzzle { Puzzle }
+import ./puzzle { Puzzle, has_no_repeats }
 import ./sorting { can_be_won }
 import ./table_file { Refusal, Settings, TableFile }
 import ./topic { Element, Topic }
 
 pub fn puzzles(text: Str, default_title: Str) -> List<Puzzle> {
-  // **My file never gives me the same puzzle twice.**
-  claim if succeeds { has_no_repeats(result) }
+  // A file's puzzles are all of one group, and no two have the same number of lanes. So they meet
+  // what `App.new` requires.
+  claim if succeeds {
+    result.size > 0 and are_all_of(result, result[0].topic) and has_no_repeats(result)
+  }
 
   from_file(table_file.parse(text), default_title)
 }
 
-spec fn has_no_repeats(posed: [Puzzle]) -> Bool {
-  every later, puzzle in posed {
-    every earlier in 0..later { posed[earlier].lane_count != puzzle.lane_count }
-  }
+spec fn are_all_of(puzzles: [Puzzle], topic: Frozen<Topic>) -> Bool {
+  every puzzle in puzzles { puzzle.topic == topic }
 }
 
 fn from_file(file: TableFile, default_title: Str) -> List<Puzzle> {
@@ -36,7 +37,9 @@ fn from_file(file: TableFile, default_title: Str) -> List<Puzzle> {
     result.size > 0 and are_asked_for(result, result[0].topic.group, file.settings)
   }
 
-  claim if succeeds { has_no_repeats(result) }
+  claim if succeeds {
+    are_all_of(result, result[0].topic) and has_no_repeats(result)
+  }
 
   group = Group.check(file.table) catch flaw {
     fail Refusal { reason: "this isn't a group: {explain(file, flaw)}" }
@@ -80,10 +83,7 @@ spec fn first_appearances(counts: [Size]) -> [Size] {
 
 fn from_settings(topic: Frozen<Topic>, settings: Settings) -> List<Puzzle> {
   claim succeeds == can_pose(topic.group, settings)
-  claim if succeeds {
-    result.size > 0 and every puzzle in result { puzzle.topic == topic }
-  }
-
+  claim if succeeds { result.size > 0 and are_all_of(result, topic) }
   claim if succeeds {
     are_asked_for(result, topic.group, settings) and has_no_repeats(result)
   }
@@ -118,8 +118,7 @@ fn explain(file: TableFile, flaw: Flaw) -> Text {
 
 fn every_puzzle(topic: Frozen<Topic>) -> List<Puzzle> {
   claim every count: Size { offers(result, count) == can_be_won(topic.group, count) }
-  claim every puzzle in result { puzzle.topic == topic }
-  claim has_no_repeats(result)
+  claim are_all_of(result, topic) and has_no_repeats(result)
 
   // The first puzzle has one lane, and the last has a lane for each element.
   claim result.first()?.lane_count == 1 and result.last()?.lane_count == topic.group.size()

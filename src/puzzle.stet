@@ -82,6 +82,15 @@ pub fn Puzzle.neighbor(self, direction: Direction) -> Puzzle? {
   none
 }
 
+// **No puzzle twice.** It's written without `is_same_as`, so that a slip there can't go unnoticed.
+pub fn has_no_repeats(puzzles: [Puzzle]) -> Bool {
+  every later, puzzle in puzzles {
+    every earlier in 0..later {
+      puzzles[earlier].lane_count != puzzle.lane_count or puzzles[earlier].topic != puzzle.topic
+    }
+  }
+}
+
 // The hints may differ.
 pub fn Puzzle.is_same_as(self, other: Puzzle) -> Bool {
   @lane_count == other.lane_count and @topic == other.topic

@@ -70,7 +70,7 @@ pub fn show(edit app: App) {
 
 fn play(edit app: App, columns: Size, rows: Size) {
   if app.is_playing {
-    game_screen(app.games[app.current], edit app.display, columns, rows)
+    game_screen(app.game(), edit app.display, columns, rows)
     game_keys(edit app)
   } else {
     menu(edit app, columns, rows)
@@ -174,7 +174,7 @@ fn status_of(game: Game) -> Run {
 }
 
 fn game_keys(edit app: App) {
-  sorting_keys(edit app.games[app.current])
+  sorting_keys(edit app.game())
   if ui.is_pressed(:enter) { app.proceed() }
   for (key, direction) in lane_keys {
     if ui.is_pressed(:char(key)) { _ = app.step_lanes(direction) }
@@ -186,7 +186,7 @@ fn game_keys(edit app: App) {
   }
 
   if ui.is_pressed(:escape) {
-    app.games[app.current].close_help()
+    app.game().close_help()
     app.is_playing = false
   }
 }

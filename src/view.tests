@@ -55,7 +55,7 @@ pub fn Player.wait(edit self) -> Text {
   @read_after("")
 }
 
-pub fn Player.game(self) -> read Game { @app.games[@app.current] }
+pub fn Player.game(self) -> read Game { @app.game() }
 
 // The sorting as it would be typed, with 0 for an unsorted element.
 pub fn Player.digits(self) -> Text {
