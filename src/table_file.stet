@@ -1,8 +1,8 @@
 // Reads an instructor's table, in the format that README.md describes. It needn't be a group yet.
 import unicode
-import extra/tui
 import ./group { Table }
-import ./tile { appearance }
+import ./looks { DistinctNames, Likeness }
+import ./tile
 
 pub type LaneCounts = List<Size> where it.size > 0
 
@@ -24,34 +24,16 @@ fn Line.is_known_setting(self) -> Bool {
 }
 
 pub fn parse(text: Str) -> TableFile {
-  // **No two elements look the same** at the board's 14 columns.
-  claim if succeeds { look_different(result.names) }
+  claim if succeeds { looks.all_differ(result.names) }
 
   lines = content_lines(text)
   top = lines.find_where(line => not line.first.contains(":") and not line.is_known_setting())
     else fail Refusal { reason: "there's no table in it" }
 
   settings = read_settings(lines[..top])
-  elements = read_heading(lines[top])
-  TableFile {
-    settings,
-    names: elements.keys(),
-    table: read_rows(lines[top], lines[top + 1..], elements),
-  }
+  names = read_heading(lines[top])
+  TableFile { settings, names, table: read_rows(lines[top], lines[top + 1..], names) }
 }
-
-spec fn look_different(names: [Text]) -> Bool {
-  every later, name in names {
-    every earlier in 0..later {
-      when_cut(names[earlier]) != when_cut(name)
-        and on_the_board(names[earlier]) != on_the_board(name)
-    }
-  }
-}
-
-spec fn when_cut(name: Text) -> Text { appearance(tui.truncate(name, 14)) }
-
-spec fn on_the_board(name: Text) -> Text { tile.reading(name, 14) }
 
 // Leaves out blank lines, comments and a byte-order mark.
 fn content_lines(text: Str) -> List<Line> {
@@ -99,59 +81,43 @@ fn read_lane_counts(line: Line, value: Str) -> LaneCounts {
   LaneCounts.of(counts) else fail line.refusal("lanes is blank")
 }
 
-// Gives each element's position by its name. The heading's first word is just the table's corner.
-fn read_heading(line: Line) -> Map<Text, Size> {
-  claim if succeeds { look_different(result.keys()) }
+// Returns the elements' names. The heading's first word is just the table's corner.
+fn read_heading(line: Line) -> List<Text> {
+  claim if succeeds { looks.all_differ(result) }
 
   if line.rest.is_empty() {
     fail line.refusal("expected a corner such as *, and then the elements")
   }
 
-  var elements = Map<Text, Size>(), seen = Set<Text>()
-  var names_by_label = Map<Text, Text>(), names_by_reading = Map<Text, Text>()
-  for position, name in line.rest {
-    invariant look_different(elements.keys())
-    invariant every earlier in elements.keys() {
-      names_by_label.has(when_cut(earlier)) and names_by_reading.has(on_the_board(earlier))
-    }
-
+  var distinct = DistinctNames.new()
+  for name in line.rest {
     if not is_name(name) { fail line.refusal("{name} can't be an element's name") }
-    shown = appearance(name)
-    if seen.has(shown) { fail line.refusal("{name} heads two columns") }
-    seen.add(shown)
-
-    // Neither of these covers the other, since an invisible character can hide the accent after it.
-    label = appearance(tui.truncate(name, tile.max_name_width))
-    reading = tile.reading(name, tile.max_name_width)
-    if (names_by_label.get(label) else names_by_reading.get(reading)) is some(earlier) {
-      fail line.refusal(why_alike(earlier, name))
-    }
-
-    names_by_label[label] = name
-    names_by_reading[reading] = name
-    elements[name] = position
+    distinct.add(name) catch likeness { fail line.refusal(why_alike(name, likeness)) }
   }
 
-  elements
+  distinct.names
 }
 
-fn why_alike(earlier: Str, name: Str) -> Text {
-  if max(tui.display_width(earlier), tui.display_width(name)) <= tile.max_name_width {
-    return "{name} heads two columns"
+fn why_alike(name: Str, likeness: Likeness) -> Text {
+  match likeness {
+    :at_any_length => "{name} heads two columns"
+    :once_cut(earlier) =>
+      "{earlier} and {name} need shortening, since they look the same once they're cut to the "
+        + "board's {tile.max_name_width} columns"
   }
-
-  "{earlier} and {name} need shortening, since they look the same once they're cut to the "
-    + "board's {tile.max_name_width} columns"
 }
 
 // A name has to be visible, and its row mustn't look like a comment.
 fn is_name(word: Str) -> Bool {
-  not appearance(word).is_empty()
+  not looks.whole(word).is_empty()
     and not word.starts_with("#")
     and not word.char_list().any(char => char.is_unsafe_to_print())
 }
 
-fn read_rows(heading: Line, lines: [Line], elements: Map<Text, Size>) -> Table {
+fn read_rows(heading: Line, lines: [Line], names: [Text]) -> Table {
+  var elements = Map<Text, Size>()
+  for element, name in names { elements[name] = element }
+
   var found = Map<Size, List<Size>>()
   for line in lines {
     if not elements.has(line.first) and line.is_known_setting() {

@@ -1,4 +1,5 @@
 import random
+import extra/tui
 import ./helpers { cyclic_table }
 import ./tile { Area, Tile }
 
@@ -111,7 +112,7 @@ fn drawn_on_tile(name: Str) -> Text {
   frame.text().trim()
 }
 
-fn seen_on_tile(name: Str) -> Text { appearance(drawn_on_tile(name)) }
+fn seen_on_tile(name: Str) -> Text { looks.whole(drawn_on_tile(name)) }
 
 // After twelve columns of a name, these fall on either side of where it's cut.
 table Ending | text: Str {
@@ -129,7 +130,7 @@ test "long names are accepted exactly when they differ, whole and on their tiles
   endings: [[Ending; 3]; 3],
 ) {
   names: List<Text> = endings.map(parts => "quarter_turn{parts.map(part => part.text).join("")}")
-  whole = Set.of(names.map(name => appearance(name)))
+  whole = Set.of(names.map(name => looks.whole(name)))
   on_tiles = Set.of(names.map(name => seen_on_tile(name)))
   expect (refusal(cyclic_table(names)) == "accepted") == (whole.size == 3 and on_tiles.size == 3)
 }

@@ -4,6 +4,7 @@ import ./app { Collapse, Display, collapse_steps }
 import ./game { Game }
 import ./grid { Corner, Scale }
 import ./group { Group }
+import ./looks
 import ./sorting { Product }
 import ./tile { Tile }
 
@@ -84,7 +85,7 @@ pub fn draw(edit frame: Frame, game: Game, display: Display) {
   frame.put_frame(0, caption_rows, inner)
 }
 
-// Whether two elements would read the same in the table, wherever it's scrolled to.
+// Whether two elements would be drawn alike in the table, wherever it's scrolled to.
 fn is_too_narrow(game: Game, display: Display, layout: Layout) -> Bool {
   if display.shows_lane_numbers or shown_quotient(game, display) is not none { return false }
 
@@ -92,8 +93,8 @@ fn is_too_narrow(game: Game, display: Display, layout: Layout) -> Bool {
   width = layout.scale.shown_width(layout.room.0)
   if width >= label_width(game, display) { return false }
 
-  readings = game.puzzle.topic.elements.map(element => tile.reading(element.name, width))
-  Set.of(readings).size < readings.size
+  drawn = game.puzzle.topic.elements.map(element => looks.drawn(element.name, width))
+  Set.of(drawn).size < drawn.size
 }
 
 fn caption(game: Game, display: Display, layout: Layout) -> Text {

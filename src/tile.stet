@@ -1,5 +1,4 @@
 // A colored patch with a label. The color stands for a lane, everywhere on the screen.
-import unicode
 import extra/tui { Frame, Style }
 import ./topic { Topic }
 
@@ -9,7 +8,6 @@ const lane_colors: [u8; 12] = [75, 214, 157, 211, 44, 171, 228, 203, 153, 106, 2
 pub const distinct_hues = 6
 const black = 16
 const white = 231
-const blank_braille = '\u{2800}'
 
 pub const flag_style = Style { color: :numbered(white), background: :numbered(160), bold: true }
 
@@ -78,22 +76,4 @@ pub fn Tile.draw(self, edit frame: Frame, area: Area) {
   if @is_marked {
     frame.put(area.left + indent - 1, area.top + label_row, "*", flag_style)
   }
-}
-
-// What a player reads on a tile of this width. A frame leaves some characters out, depending on
-// what's beside them, so this draws the tile to find out.
-pub fn reading(name: Str, width: Size) -> Text {
-  var frame = Frame.new((width, 1))
-  Tile { text: name, lane: none }.draw(edit frame, Area { left: 0, top: 0, width })
-  appearance(frame.text().trim())
-}
-
-// A name without the characters that are known to be invisible. An accent looks the same
-// however it was typed, and isn't drawn if there's nothing before it.
-pub fn appearance(name: Str) -> Text {
-  visible = unicode
-    .split_where(name, char => unicode.is_default_ignorable(char) or char == blank_braille)
-    .join("")
-  (_, drawn) = unicode.split_prefix_where(visible, char => tui.display_width("{char}") == 0)
-  unicode.nfc(drawn)
 }
