@@ -10,65 +10,84 @@ import ./tile { Tile }
 
 const muted = Style { dim: true }
 
-// The picture, the instructions and a lane's fault give way, so that all but the hint fits in
-// `room` rows. A rejection may cover the board too, and take up to `most_rows`.
-pub fn show(game: Game, shows_hint: Bool, columns: Size, room: Int, most_rows: Int) {
+type Line = List<Run>
+
+// How much of the screen a message may have. view.Footer says what gives way to what.
+pub data Room {
+  columns: Size,
+  below_board: Int,  // the rows that are left by the smallest board and all of the keys
+  over_board: Int,   // the rows that are left by no board and one row of keys
+}
+
+pub type Message =
+  // The picked element and the instructions, in at most this many rows, and anything that's
+  // missing.
+  | instructions(rows: Int, missing: Line?)
+  | win(List<Line>)
+  // A rejection or the help, with each line's height. The rest of the screen gives way to these.
+  | urgent(List<(Line, Size)>)
+
+pub fn Message.new(game: Game, room: Room) -> Message {
+  if game.help is some(help) { return urgent(help_lines(game, help, room), room) }
+
   match game.verdict {
-    none => if game.help is some(help) {
-      for line in help_lines(game, help, columns, room) { whole_text(columns, line) }
-    } else {
-      selected_element(game, room)
-    }
-    some(:won(quotient)) => win(game, quotient)
-    some(:rejected(clash)) => for line in rejection(game, clash, columns, most_rows) {
-      whole_text(columns, line)
-    }
+    none => :instructions(room.below_board, none)
+    some(:won(quotient)) => :win(win_lines(game, quotient))
+    some(:rejected(clash)) => urgent(rejection(game, clash, room), room)
     some(:unsorted(element)) =>
-      unfinished(game, "{game.puzzle.topic.name(element)} isn't in a lane", columns, room)
-    some(:empty_lane(lane)) => unfinished(game, "lane {lane + 1} is empty", columns, room)
-  }
-
-  if shows_hint {
-    ui.text("Hint: {game.puzzle.hint}", style: Style { color: :cyan })
+      unfinished("{game.puzzle.topic.name(element)} isn't in a lane", room)
+    some(:empty_lane(lane)) => unfinished("lane {lane + 1} is empty", room)
   }
 }
 
-fn win(game: Game, quotient: Group) {
+fn urgent(lines: [Line], room: Room) -> Message {
+  :urgent(lines.map(line => (line, room.height_of([line]))))
+}
+
+fn Room.height_of(self, lines: [Line]) -> Size { lines.sum(line => tui.wrap(line, @columns).size) }
+
+// How many rows the rest of the screen has to leave for it.
+pub fn Message.reserved_rows(self) -> Int {
+  if self is :urgent(lines) { lines.sum(((_, height)) => height) } else { 0 }
+}
+
+pub fn Message.show(self, game: Game) {
+  match self {
+    :instructions(rows, missing) => {
+      selected_element(game, rows)
+      if missing is some(line) { ui.styled_text(line) }
+    }
+    :win(lines) => for line in lines { ui.styled_text(line) }
+
+    // On a crowded screen, layout takes rows from every paragraph that wraps. These keep them all.
+    :urgent(lines) => for (line, height) in lines {
+      ui.column(height: :fixed(height), () => ui.styled_text(line))
+    }
+  }
+}
+
+pub fn show_hint(game: Game) {
+  ui.text("Hint: {game.puzzle.hint}", style: Style { color: :cyan })
+}
+
+fn win_lines(game: Game, quotient: Group) -> List<Line> {
   size = quotient.size().with_noun("element", "elements")
-  ui.styled_text([
-    headline("Solved!", :green),
-    Run { text: "The lanes form a group of {size}, called a quotient group." },
-  ])
-  ui.styled_text([
-    Run { text: "Its identity is " },
-    lane_tag(game, game.puzzle.topic.group.identity),
-    Run { text: ", a normal subgroup. The lanes are its cosets." },
-  ])
-}
-
-// How many rows the rest of the screen has to leave for a rejection or the help.
-pub fn reserved_rows(game: Game, columns: Size, room: Int, most_rows: Int) -> Int {
-  if game.help is some(help) {
-    return rows_of(help_lines(game, help, columns, room), columns)
-  }
-
-  some(:rejected(clash)) = game.verdict else return 0
-  rows_of(rejection(game, clash, columns, most_rows), columns)
-}
-
-fn rows_of(lines: [List<Run>], columns: Size) -> Int {
-  lines.sum(line => tui.wrap(line, columns).size)
+  [
+    [
+      headline("Solved!", :green),
+      Run { text: "The lanes form a group of {size}, called a quotient group." },
+    ],
+    [
+      Run { text: "Its identity is " },
+      lane_tag(game, game.puzzle.topic.group.identity),
+      Run { text: ", a normal subgroup. The lanes are its cosets." },
+    ],
+  ]
 }
 
 // With its names cut as on the board, any rejection fits in the smallest window.
-fn rejection(game: Game, clash: Clash, columns: Size, most_rows: Int) -> List<List<Run>> {
-  whole = rejection_lines(game, clash, columns, cuts_names: false)
-  if rows_of(whole, columns) <= most_rows { return whole }
-  rejection_lines(game, clash, columns, cuts_names: true)
-}
-
-fn rejection_lines(game: Game, clash: Clash, columns: Size, cuts_names: Bool) -> List<List<Run>> {
-  summary: List<Run> = [
+fn rejection(game: Game, clash: Clash, room: Room) -> List<Line> {
+  summary: Line = [
     headline("No:", :red),
     lane_tag(game, clash.first.left),
     Run { text: " times " },
@@ -76,29 +95,34 @@ fn rejection_lines(game: Game, clash: Clash, columns: Size, cuts_names: Bool) ->
     Run { text: " lands in two different lanes." },
   ]
 
-  // The indent mustn't cost a row, which the smallest window can't spare.
-  products = [clash.first, clash.second].map(product => product_line(game, product, cuts_names))
-  indented = products.map(line => [Run { text: "  " }] + line)
-  [summary]
-    + if rows_of(indented, columns) > rows_of(products, columns) { products } else { indented }
+  products = [clash.first, clash.second]
+  whole = [summary] + indented(products.map(product => product_line(game, product, name_tag)), room)
+  if room.height_of(whole) <= room.over_board { return whole }
+  [summary] + indented(products.map(product => product_line(game, product, cut_name_tag)), room)
 }
 
-fn product_line(game: Game, product: Product, cuts_names: Bool) -> List<Run> {
+// The indent mustn't cost a row, which the smallest window can't spare.
+fn indented(take lines: List<Line>, room: Room) -> List<Line> {
+  with_indent = lines.map(line => [Run { text: "  " }] + line)
+  if room.height_of(with_indent) > room.height_of(lines) { lines } else { with_indent }
+}
+
+fn product_line(game: Game, product: Product, tag: fn(Game, Size) -> Run) -> Line {
   [
     Run { text: "!", style: tile.flag_style },
     Run { text: " " },
-    name_tag(game, product.left, cuts_names),
+    tag(game, product.left),
     Run { text: " · " },
-    name_tag(game, product.right, cuts_names),
+    tag(game, product.right),
     Run { text: " = " },
-    name_tag(game, product.answer, cuts_names),
+    tag(game, product.answer),
     Run { text: " in " },
     lane_tag(game, product.answer),
     Run { text: "." },
   ]
 }
 
-fn help_lines(game: Game, help: Help, columns: Size, room: Int) -> List<List<Run>> {
+fn help_lines(game: Game, help: Help, room: Room) -> List<Line> {
   match help {
     :too_large => [
       [headline("Sorry,", :cyan), Run { text: "help stops at {max_elements} elements." }],
@@ -107,13 +131,13 @@ fn help_lines(game: Game, help: Help, columns: Size, room: Int) -> List<List<Run
     :step(step) => step_lines(game, step)
     :take_out(taken, none) => [take_out_line(game, taken)]
     :take_out(taken, some(fault)) => {
-      lines: List<List<Run>> = [take_out_line(game, taken), fault_line(game, fault)]
-      if rows_of(lines, columns) <= room { lines } else { lines[..1] }
+      lines: List<Line> = [take_out_line(game, taken), fault_line(game, fault)]
+      if room.height_of(lines) <= room.below_board { lines } else { lines[..1] }
     }
   }
 }
 
-fn step_lines(game: Game, step: Step) -> List<List<Run>> {
+fn step_lines(game: Game, step: Step) -> List<Line> {
   [
     [headline("Help:", :cyan), Run { text: "This can still be won." }],
     [
@@ -127,8 +151,8 @@ fn step_lines(game: Game, step: Step) -> List<List<Run>> {
 }
 
 // The names come last, since an instructor's puzzle may have more than the screen can hold.
-fn take_out_line(game: Game, taken: [Bool]) -> List<Run> {
-  var line: List<Run> = [
+fn take_out_line(game: Game, taken: [Bool]) -> Line {
+  var line: Line = [
     headline("Help:", :cyan),
     Run { text: "This can't be won. Press ? again to take out " },
   ]
@@ -149,7 +173,7 @@ fn take_out_line(game: Game, taken: [Bool]) -> List<Run> {
   line
 }
 
-fn fault_line(game: Game, fault: Fault) -> List<Run> {
+fn fault_line(game: Game, fault: Fault) -> Line {
   topic = game.puzzle.topic.value
   lane = lane_in_color("Lane", game.sorting.lanes[topic.group.identity])
   match fault {
@@ -170,37 +194,32 @@ fn fault_line(game: Game, fault: Fault) -> List<Run> {
   }
 }
 
-// On a crowded screen, layout takes rows from every paragraph that wraps. This one keeps them all.
-fn whole_text(columns: Size, runs: [Run]) {
-  ui.column(height: :fixed(tui.wrap(runs, columns).size), () => ui.styled_text(runs))
-}
-
-fn unfinished(game: Game, reason: Str, columns: Size, room: Int) {
-  message: List<Run> = [
+fn unfinished(reason: Str, room: Room) -> Message {
+  line: Line = [
     headline("Not finished:", :yellow),
     Run { text: "nothing clashes so far, but {reason}." },
   ]
-  selected_element(game, room - tui.wrap(message, columns).size)
-  ui.styled_text(message)
+
+  :instructions(room.below_board - room.height_of([line]), line)
 }
 
 fn headline(text: Str, color: tui.Color) -> Run {
   Run { text: "{text} ", style: Style { color, bold: true } }
 }
 
-fn selected_element(game: Game, room: Int) {
+fn selected_element(game: Game, rows: Int) {
   topic = game.puzzle.topic.value
   element = topic.elements[game.selected]
   ui.row(gap: 2, () => {
-    if 0 < element.picture.size <= room {
+    if 0 < element.picture.size <= rows {
       picture(topic.elements[topic.group.identity].picture, muted)
       picture(["", "→"], muted)
       picture(element.picture, Style { bold: true })
     }
 
     // On a narrow screen, this would otherwise wrap until it left no room for the board.
-    most_rows = if may_repeat_colors(game) { 4 } else { 3 }
-    ui.column(width: :fill, height: :at_most(room.clamp(0, most_rows)), () => {
+    text_rows = if may_repeat_colors(game) { 4 } else { 3 }
+    ui.column(width: :fill, height: :at_most(rows.clamp(0, text_rows)), () => {
       ui.styled_text([name_tag(game, game.selected), Run { text: " {element.meaning}" }])
       ui.text(instructions(game), style: muted)
     })
@@ -219,12 +238,16 @@ fn picture(lines: [Text], style: Style) {
   ui.column(width: :fit, () => for line in lines { ui.label(line, style: style) })
 }
 
-fn name_tag(game: Game, element: Size, is_cut: Bool = false) -> Run {
-  name = game.puzzle.topic.name(element)
+fn name_tag(game: Game, element: Size) -> Run {
   Run {
-    text: if is_cut { " {tui.truncate(name, tile.max_name_width)} " } else { " {name} " },
+    text: " {game.puzzle.topic.name(element)} ",
     style: tile.lane_style(game.sorting.lanes[element]),
   }
+}
+
+fn cut_name_tag(game: Game, element: Size) -> Run {
+  name = tui.truncate(game.puzzle.topic.name(element), tile.max_name_width)
+  Run { text: " {name} ", style: tile.lane_style(game.sorting.lanes[element]) }
 }
 
 // Unlike a tag, this has no padding, so a list of them reads as a sentence.

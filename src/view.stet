@@ -4,7 +4,7 @@ import extra/tui { Run, Style }
 import ./app { App, Display }
 import ./game { Game }
 import ./lanes_view
-import ./messages
+import ./messages { Message, Room }
 import ./puzzle { Direction }
 import ./table_view
 
@@ -104,25 +104,49 @@ fn menu_cell(game: Game, column: Size) {
   }
 }
 
-fn game_screen(game: Game, edit display: Display, columns: Size, rows: Size) {
-  title_bar(game, columns)
-  ui.with_size((_, board_rows) => board(game, edit display, columns, board_rows))
+// What goes below the board, which gets the rows that this leaves. As a screen gets more crowded,
+// things give way in this order:
+//
+// 1. The board shrinks to a caption, the headings and one row.
+// 2. The picture and a lane's fault are left out, and the instructions are cut short, so as to fit
+//    in `Room.below_board`.
+// 3. A rejection or the help takes the rest of the board's rows. So may an open hint.
+// 4. The keys shrink to one row, and then the hint is left out.
+// 5. A rejection's names are cut, so as to fit in `Room.over_board`. Help loses its end.
+data Footer { message: Message, shows_hint: Bool, keys: List<Run>, most_key_rows: Int }
 
+fn Footer.fit(game: Game, wants_hint: Bool, columns: Size, rows: Size) -> Footer {
   keys = game_key_list(game)
-  message_room = rows - title_rows - least_board_rows - tui.wrap(keys, columns).size
-  most_rows = rows - title_rows - least_key_rows
+  below_title = rows - title_rows
+  message = Message.new(game, Room {
+    columns,
+    below_board: below_title - least_board_rows - tui.wrap(keys, columns).size,
+    over_board: below_title - least_key_rows,
+  })
 
-  // The keys and the hint share the rows that a rejection or the help leaves.
-  spare_rows = rows - title_rows - messages.reserved_rows(game, columns, message_room, most_rows)
-  shows_hint = display.shows_hint and spare_rows > least_key_rows
-  key_rows = max(spare_rows - Int(shows_hint), least_key_rows)
+  for_hint_and_keys = below_title - message.reserved_rows()
+  shows_hint = wants_hint and for_hint_and_keys > least_key_rows
+  most_key_rows = max(for_hint_and_keys - Int(shows_hint), least_key_rows)
+  Footer { message, shows_hint, keys, most_key_rows }
+}
 
+fn Footer.show(self, game: Game) {
   ui.row(() => {
-    ui.column(width: :fill, () => messages.show(game, shows_hint, columns, message_room, most_rows))
+    ui.column(width: :fill, () => {
+      @message.show(game)
+      if @shows_hint { messages.show_hint(game) }
+    })
+
     ui.column(height: :fixed(message_rows), () => {})  // This props the row open.
   })
 
-  ui.column(height: :at_most(key_rows), () => ui.styled_text(keys))
+  ui.column(height: :at_most(@most_key_rows), () => ui.styled_text(@keys))
+}
+
+fn game_screen(game: Game, edit display: Display, columns: Size, rows: Size) {
+  title_bar(game, columns)
+  ui.with_size((_, board_rows) => board(game, edit display, columns, board_rows))
+  Footer.fit(game, display.shows_hint, columns, rows).show(game)
 
   if game.is_won() {
     if display.is_animating() and ui.every("collapse", collapse_beat) { display.animate() }
