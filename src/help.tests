@@ -1,39 +1,21 @@
 import random
 import ./catalog
-import ./helpers { reordered, shuffled_numbers }
+import ./helpers { posed, reordered, shuffled_numbers, wins_by_trial }
 
 type Lanes = List<Size?>
-
-// Every way to finish a sorting and win, by trial and error, without any group theory. Lanes are
-// opened in order.
-fn wins_by_trial(group: Group, sorting: Sorting, open_lanes: Size) -> List<Lanes> {
-  match sorting.judge(group) {
-    :won(_) => [sorting.lanes]
-    :rejected(_) | :empty_lane(_) => []
-    :unsorted(element) => {
-      var wins = List<Lanes>(), next = copy sorting
-      for lane in 0..min(open_lanes + 1, sorting.lane_count) {
-        next.place(element, lane)
-        wins += wins_by_trial(group, next, max(open_lanes, lane + 1))
-      }
-
-      wins
-    }
-  }
-}
 
 fn numberings(count: Size) -> List<List<Size>> {
   last = Size.of(count - 1) else return [[]]
   numberings(last).flat_map(rest => List.filled_by(count, at => rest[..at] + [last] + rest[at..]))
 }
 
-// The ticket's rules, over a list of every winning sorting with every numbering of its lanes.
+// What README.md and NOTES.md say of help, over a list of every winning sorting with every
+// numbering of its lanes.
 data PlainHelp { puzzle: Puzzle, wins: List<Lanes> }
 
 fn PlainHelp.new(puzzle: Puzzle) -> PlainHelp {
-  group = puzzle.topic.group
   var wins = List<Lanes>()
-  for win in wins_by_trial(group, Sorting.new(group.size(), puzzle.lane_count), 0) {
+  for win in wins_by_trial(puzzle.topic.group, puzzle.lane_count) {
     for numbers in numberings(puzzle.lane_count) {
       wins.push(win.map(place => place.map(lane => numbers[lane])))
     }
@@ -93,8 +75,8 @@ test "help agrees with a list of every win, from a full sorting down to an empty
 }
 
 test "help agrees with a list of every win, for every sorting of a group of four" {
-  topic = catalog.puzzles()[each(0, 1)].topic
-  plain = PlainHelp.new(Puzzle.new(topic, each(1, 2, 4), "") else panic("it can't be posed"))
+  topic = catalog.puzzles()[each(0, 1)].topic.value
+  plain = PlainHelp.new(posed(topic, each(1, 2, 4)))
   places = plain.puzzle.lane_count + 1
   var sorting = Sorting.new(4, plain.puzzle.lane_count)
   for code in 0..places.pow(4) {

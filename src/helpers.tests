@@ -3,6 +3,7 @@ import random
 import extra/tui
 import ./group { Group, Table }
 import ./puzzle { Puzzle }
+import ./sorting { Sorting }
 import ./tile
 import ./topic { Topic }
 
@@ -41,6 +42,28 @@ pub fn reordered(topic: Topic, order: [Size]) -> Topic {
 pub fn switches(count: Size) -> Group {
   size = Size(1 << count)
   Group.check(Table.new(List.filled_by(size, a => List.filled_by(size, b => Size(a ^ b)))))
+}
+
+// The lanes of every win, found by trial and error, without the solver or any group theory. Lanes
+// are opened in order, so sortings that differ only in their lanes' numbers count once.
+pub fn wins_by_trial(group: Group, lane_count: Size) -> List<List<Size?>> {
+  ways_to_finish(group, Sorting.new(group.size(), lane_count), 0)
+}
+
+fn ways_to_finish(group: Group, sorting: Sorting, open_lanes: Size) -> List<List<Size?>> {
+  match sorting.judge(group) {
+    :won(_) => [sorting.lanes]
+    :rejected(_) | :empty_lane(_) => []
+    :unsorted(element) => {
+      var wins = List<List<Size?>>(), next = copy sorting
+      for lane in 0..min(open_lanes + 1, sorting.lane_count) {
+        next.place(element, lane)
+        wins += ways_to_finish(group, next, max(open_lanes, lane + 1))
+      }
+
+      wins
+    }
+  }
 }
 
 // The text of a table in which the names add up like hours on a clock, starting from 0.

@@ -1,11 +1,4 @@
-fn clock(hours: Size) -> Text {
-  var text = "* {List.filled_by(hours, hour => "{hour}").join(" ")}\n"
-  for a in 0..hours {
-    text.add("{a} {List.filled_by(hours, b => "{(a + b) % hours}").join(" ")}\n")
-  }
-
-  text
-}
+import ./helpers { cyclic_table, integers }
 
 fn lane_counts(text: Str) -> List<Size> { puzzles(text, "").map(puzzle => puzzle.lane_count) }
 
@@ -15,25 +8,26 @@ fn refusal(text: Str) -> Text {
 }
 
 test "there's a puzzle for each number of lanes that the file lists" {
-  expect lane_counts("lanes: 3 1 6\n{clock(6)}") == [3, 1, 6]
+  expect lane_counts("lanes: 3 1 6\n{cyclic_table(integers(6))}") == [3, 1, 6]
 }
 
 test "with none listed, there's one for each quotient that takes some thought" {
-  expect lane_counts(clock(12)) == [2, 3, 4, 6]
-  expect lane_counts(clock(5)) == [5] and lane_counts(clock(1)) == [1]
+  expect lane_counts(cyclic_table(integers(12))) == [2, 3, 4, 6]
+  expect lane_counts(cyclic_table(integers(5))) == [5]
+    and lane_counts(cyclic_table(integers(1))) == [1]
 }
 
 test "the file's title and hint replace the defaults" {
-  plain = puzzles(clock(4), "four.txt")[0]
+  plain = puzzles(cyclic_table(integers(4)), "four.txt")[0]
   expect plain.topic.title == "four.txt" and plain.hint.contains("the one with 0 multiplies")
 
-  worded = puzzles("title: Four\nhint: Parity.\n{clock(4)}", "four.txt")[0]
+  worded = puzzles("title: Four\nhint: Parity.\n{cyclic_table(integers(4))}", "four.txt")[0]
   expect worded.topic.title == "Four" and worded.hint == "Parity."
 }
 
 test "a number of lanes that can't be won is refused" {
   count = each(4, 7, 1 << 56)
-  expect refusal("lanes: 2 {count}\n{clock(6)}")
+  expect refusal("lanes: 2 {count}\n{cyclic_table(integers(6))}")
     == "no sorting into {count} lanes can win. These numbers of lanes can: 1, 2, 3, 6"
 }
 
@@ -96,6 +90,6 @@ test "whichever cell has a typo, the reason that's given is true of the file" {
 }
 
 test "a number of lanes that can't be won is refused, however often it's listed" {
-  expect refusal("lanes: 4 4\n{clock(6)}")
+  expect refusal("lanes: 4 4\n{cyclic_table(integers(6))}")
     == "no sorting into 4 lanes can win. These numbers of lanes can: 1, 2, 3, 6"
 }

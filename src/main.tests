@@ -3,7 +3,7 @@ import sockets { FakeSignals }
 import system { FakeDisk, FakeEnv, FakeLog, FakeStdin, FakeStdout }
 import unix { FakeTerminal }
 import extra/tui
-import ./helpers { cyclic_table }
+import ./helpers { cyclic_table, integers }
 
 with Env = FakeEnv.new(),
   Fs, Disk = FakeDisk.new(),
@@ -167,7 +167,7 @@ test "a table whose corner is # is refused with the line that was read as its he
 test "a number of lanes that's listed twice counts once, where it first appears" {
   run_as_written()
   Env.arguments.push("--check")
-  give_table("title: Z\nlanes: 3 2 3\n{cyclic_table(["0", "1", "2", "3", "4", "5"])}")
+  give_table("title: Z\nlanes: 3 2 3\n{cyclic_table(integers(6))}")
   expect main() == 0
     and Stdout.out.lines()
       == ["Z: a group of 6 elements, into 3 lanes", "Z: a group of 6 elements, into 2 lanes"]

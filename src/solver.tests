@@ -1,6 +1,6 @@
 import random
 import ./catalog
-import ./helpers { reordered, shuffled_numbers, switches }
+import ./helpers { reordered, shuffled_numbers, switches, wins_by_trial }
 import ./shapes { Polygon }
 
 fn winnable_counts(group: Group) -> List<Size> {
@@ -32,30 +32,12 @@ test "it finds the same quotients however the elements are listed" (seed: u64) {
   }
 }
 
-// Counts the ways to finish a sorting and win, by trial and error, without any group theory. Lanes
-// are opened in order, so sortings that differ only in their lanes' numbers count once.
-fn count_wins(group: Group, sorting: Sorting, open_lanes: Size) -> Int {
-  match sorting.judge(group) {
-    :won(_) => 1
-    :rejected(_) | :empty_lane(_) => 0
-    :unsorted(element) => {
-      var wins = 0, next = copy sorting
-      for lane in 0..min(open_lanes + 1, sorting.lane_count) {
-        next.place(element, lane)
-        wins += count_wins(group, next, max(open_lanes, lane + 1))
-      }
-
-      wins
-    }
-  }
-}
-
 test "it finds as many wins as trial and error does, and gives up only where there's none" {
   topics = [shapes.rectangle(), shapes.quaternions(), shapes.tetrahedron(), shapes.clock()]
   for topic in Polygon.all.map(polygon => shapes.turns_and_flips(polygon)) + topics {
     group = topic.group
     for lane_count in 1..=group.size() {
-      wins = count_wins(group, Sorting.new(group.size(), lane_count), 0)
+      wins = wins_by_trial(group, lane_count).size
       expect (solve(group, lane_count) is none) == (wins == 0)
       expect all_wins(group, lane_count).size == wins
     }
@@ -64,8 +46,8 @@ test "it finds as many wins as trial and error does, and gives up only where the
 
 test "a square's moves have three wins in two lanes, and one in four" {
   group = shapes.turns_and_flips(:square).group
-  expect count_wins(group, Sorting.new(8, 2), 0) == 3
-  expect count_wins(group, Sorting.new(8, 4), 0) == 1
+  expect wins_by_trial(group, 2).size == 3
+  expect wins_by_trial(group, 4).size == 1
 }
 
 test "five switches have 155 different wins in four lanes" {
