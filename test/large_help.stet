@@ -1,6 +1,5 @@
 // Asks the built program, PROGRAM, for help with six switches, which have more wins than any other
 // group of up to 64 elements. Each answer has to be on the screen within a second.
-import io
 import net
 import extra/tui
 import ./playing { press }
@@ -8,13 +7,6 @@ import ./playing { press }
 fn ask(terminal: net.Conn, edit screen: tui.Pane, answer: Str) {
   time = press(terminal, edit screen, "?", answer)
   if time >= 1s { panic("help took {time}") }
-}
-
-fn save_switches(lane_count: Int) {
-  rows = List.filled_by(64, a => List.filled_by(64, b => "{a ^ b}").join(" "))
-  var text = "lanes: {lane_count}\n* {rows[0]}\n"
-  for name, row in rows { text.add("{name} {row}\n") }
-  io.save("table.txt", text)
 }
 
 fn play(terminal: net.Conn, edit screen: tui.Pane, lane_count: Int) {
@@ -35,7 +27,10 @@ fn play(terminal: net.Conn, edit screen: tui.Pane, lane_count: Int) {
 
 fn main() {
   for lane_count in [2, 4, 8, 16, 32, 64] {
-    save_switches(lane_count)
-    playing.first_puzzle((terminal, edit screen) => play(terminal, edit screen, lane_count))
+    playing.save_table(64, lane_count, (a, b) => a ^ b)
+    playing.first_puzzle(
+      :saved_table,
+      (terminal, edit screen) => play(terminal, edit screen, lane_count),
+    )
   }
 }

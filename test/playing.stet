@@ -1,5 +1,6 @@
-// Plays a file in the built program, PROGRAM, on a terminal of 80 by 24.
+// Plays the built program, PROGRAM, on a terminal of 80 by 24.
 import exec
+import io
 import net
 import settings
 import tasks
@@ -17,8 +18,18 @@ pub fn press(terminal: net.Conn, edit screen: tui.Pane, keys: Str, text: Str) ->
   Clock.monotonic() - start
 }
 
-// Opens the first puzzle of table.txt, runs `play`, and then quits.
-pub fn first_puzzle<E>(play: fn(net.Conn, edit tui.Pane) fails E) {
+// Saves a group on the numbers below `size`, with 0 as its identity, for `first_puzzle` to play.
+pub fn save_table(size: Size, lane_count: Int, times: fn(Size, Size) -> Int) {
+  rows = List.filled_by(size, a => List.filled_by(size, b => "{times(a, b)}").join(" "))
+  var text = "lanes: {lane_count}\n* {rows[0]}\n"
+  for name, row in rows { text.add("{name} {row}\n") }
+  io.save("table.txt", text)
+}
+
+pub type Puzzles = built_in | saved_table
+
+// Opens the first of these puzzles, runs `play`, and then quits.
+pub fn first_puzzle<E>(puzzles: Puzzles, play: fn(net.Conn, edit tui.Pane) fails E) {
   program = settings.program("PROGRAM") else panic("PROGRAM isn't set")
   options = exec.Start {
     input: :terminal,
@@ -28,7 +39,12 @@ pub fn first_puzzle<E>(play: fn(net.Conn, edit tui.Pane) fails E) {
     input_permit: exec.any_input(),
   }
 
-  :started(child) = exec.start("{program} table.txt", options) else panic("it didn't start")
+  start = match puzzles {
+    :built_in => exec.start(program, options)
+    :saved_table => exec.start("{program} table.txt", options)
+  }
+
+  :started(child) = start else panic("it didn't start")
   terminal = Exec.stream(child, :input) else panic("it has no terminal")
   var screen = tui.Pane.new(80, 24, 0)
   _ = press(terminal, edit screen, "", "Sort the Symmetries")
