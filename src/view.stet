@@ -112,7 +112,8 @@ fn menu_cell(game: Game, column: Size) {
 //    in `Room.below_board`.
 // 3. A rejection or the help takes the rest of the board's rows. So may an open hint.
 // 4. The keys shrink to one row, and then the hint is left out.
-// 5. A rejection's names are cut, so as to fit in `Room.over_board`. Help loses its end.
+// 5. A rejection's names are cut, so as to fit in `Room.over_board`. Help that doesn't fit there
+//    covers the last row of keys, and then loses its end.
 data Footer { message: Message, shows_hint: Bool, keys: List<Run>, most_key_rows: Int }
 
 fn Footer.fit(game: Game, wants_hint: Bool, columns: Size, rows: Size) -> Footer {
