@@ -68,7 +68,7 @@ elements to take out, and stars them in their lanes. It also finds fault with th
 if that's as large as a winning lane and isn't a normal subgroup. Help stops at 64 elements, and in a larger
 group it only says so.
 
-**Small windows.** The puzzles in the list fit whole on 80 by 24, and the game needs at least 40 columns
+**Small windows.** The eleven puzzles fit whole on 80 by 24, and the game needs at least 40 columns
 and 10 rows. A smaller window shows only "Enlarge the window to 40 by 10". Meanwhile q still quits, the
 game's other keys do nothing, and the game waits as you left it.
 
